@@ -1,0 +1,61 @@
+// A row of bits that can be read and written 64 at a time, at any position.
+
+pub type Width = Int where 0 <= it <= 64
+
+// Bit 0 is the lowest of the first word. The bits past `size` are zeros, and include a spare word,
+// so that a read never has to ask whether it crosses the end.
+pub type Bits { words: List<u64>, pub readonly size: Size } where words.size == size / 64 + 2
+
+pub fn Bits.new() -> Bits { Bits { words: [0, 0], size: 0 } }
+
+// Builds a row from `word_at`, which returns the 64 bits that start at a position.
+pub fn Bits.from_words(size: Size, word_at: fn(Int) -> u64) -> Bits {
+  claim result.size == size
+
+  var words = List.filled(size / 64 + 2, u64(0))
+  for at in 0..size by 64 { words[at / 64] = low_bits(word_at(at), min(size - at, 64)) }
+  Bits { words, size }
+}
+
+pub fn Bits.filled_by(size: Size, is_set: fn(Int) -> Bool) -> Bits {
+  var bits = Bits()
+  for at in 0..size { bits.push(is_set(at)) }
+  bits
+}
+
+pub fn Bits.push(edit self, is_set: Bool) { @push_word(u64(Int(is_set)), 1) }
+
+// Appends the lowest `width` bits of the word.
+pub fn Bits.push_word(edit self, word: u64, width: Width) {
+  added = low_bits(word, width)
+  index = @size / 64
+  shift = @size % 64
+  @words[index] |= added <<% shift
+  @words[index + 1] = (added >> 1) >> (63 - shift)
+  if shift + width >= 64 { @words.push(0) }
+  @size += width
+}
+
+pub fn Bits.has(self, at: Int) -> Bool {
+  require 0 <= at < @size
+
+  (@words[at / 64] >> (at % 64)) & 1 == 1
+}
+
+// Returns the 64 bits that start at `at`, with zeros for those past the end.
+pub inline fn Bits.word_at(self, at: Int) -> u64 {
+  require 0 <= at <= @size
+
+  straddle(@words[at / 64], @words[at / 64 + 1], at % 64)
+}
+
+// Returns the 64 bits that start `shift` bits into a pair of words.
+inline fn straddle(low: u64, high: u64, shift: Int) -> u64 {
+  require 0 <= shift < 64
+
+  (low >> shift) | ((high <<% 1) <<% (63 - shift))  // Two shifts, since one of 64 isn't allowed.
+}
+
+pub inline fn low_bits(word: u64, width: Width) -> u64 {
+  if width == 64 { word } else { word & ((u64(1) << width) - 1) }
+}
