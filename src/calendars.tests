@@ -1,0 +1,41 @@
+import ./samples { calendar_of, day_of }
+
+fn message(text: Str) -> Text {
+  _ = parse(text) catch e { return "{e}" }
+  "accepted"
+}
+
+test "every form of line" {
+  text = "# Sam\n\n2028-02-27 away\r\n2028-02-28,home,home,,\n\t2028-03-01 away home# swap"
+  expect parse(text) == calendar_of(".HH.H", day_of("2028-02-27"))
+  expect parse(concat([byte_order_mark, text])) == parse(text)
+}
+
+test "a calendar is read as it was written" (first: Bool, rest: List<Bool>, start: i16) {
+  var text = "", picture = ""
+  for at, is_home in [first] + rest {
+    text.add("{Date.from_day_number(start + at)} {if is_home { "home" } else { "away" }}\n")
+    picture.add(if is_home { "H" } else { "." })
+  }
+
+  expect parse(text) == calendar_of(picture, start)
+}
+
+test "a mistake is reported with its line" {
+  expect message(each("", "# nothing\n")) == "the calendar has no days"
+  expect message(each("2027-02-29 home", "home", "2027-01-041 home", "2027-01-04home"))
+    == "line 1: expected a date, such as 2027-01-04"
+  expect message(each("\n2027-01-04", "\n2027-01-04 night", "\n2027-01-04 home homeaway"))
+    == "line 2: expected home or away for each day"
+}
+
+test "no day may be left out or given twice" {
+  expect message("2027-01-04 home\n2027-01-06 home") == "line 2: 2027-01-05 has to come next"
+  expect message("2027-01-04 home home\n2027-01-05 away")
+    == "line 2: 2027-01-05 is repeated or out of order"
+}
+
+test "the first and last dates" {
+  expect message(each("0000-01-01 home", "9999-12-31 home")) == "accepted"
+  expect message("9999-12-31 home home") == "line 1: there's no date after 9999-12-31"
+}
