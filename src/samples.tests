@@ -1,7 +1,12 @@
 // Helpers for the other tests. A picture has H for a day at home, and a dot for a day away.
+import random
 import time { Date }
 import ./bit_rows { Bits }
 import ./calendars { Calendar }
+import ./cycles { Cycle }
+import ./pieces { Piece }
+import ./spans { Span }
+import ./timelines { Timeline }
 
 pub fn day_of(date: Str) -> Int { (Date.parse(date) else panic("not a date")).day_number() }
 
@@ -9,4 +14,30 @@ pub fn bits_of(picture: Str) -> Bits { Bits.filled_by(picture.size, at => pictur
 
 pub fn calendar_of(picture: Str, start: Int = 0) -> Calendar {
   Calendar { start, days: bits_of(picture) }
+}
+
+// Returns a timeline that starts on day 0, and the plain list of days that it stands for.
+pub fn random_timeline(seed: u64, size: Size) -> (Timeline, List<Bool>) {
+  var rng = random.new(seed), made = List<Piece>(), plain = List<Bool>()
+  while plain.size < size {
+    span = Span { start: plain.size, end: min(plain.size + random_size(edit rng, 1000), size) }
+    tenths_home = rng.below(11)
+    pattern = List.filled_by(random_size(edit rng, 150), _ => rng.below(10) < tenths_home)
+    var piece = Piece(span, Cycle(0, Bits.filled_by(pattern.size, at => pattern[at])))
+    days_per_exception = 2 * random_size(edit rng, 500)
+    for day in span.start..span.end {
+      plain.push(pattern[day % pattern.size] != (rng.below(days_per_exception) == 0))
+      piece.set(day, plain[day])
+    }
+
+    made.push(piece)
+  }
+
+  (Timeline(made), plain)
+}
+
+// Returns a number from 1 to `most`, which is often a small one.
+pub fn random_size(edit rng: random.Rng, most: Int) -> Int {
+  limit = [3, 20, most][rng.below(3)]
+  1 + rng.below(limit)
 }
