@@ -51,6 +51,18 @@ fn Cycle.home_before(self, day: Int) -> Int {
   (day - @anchor).floor_div(@period) * @home_per_period + @home_before_word[phase / 64] + in_word
 }
 
+// Returns the span's first day at home, or its first day away.
+pub fn Cycle.find(self, is_home: Bool, span: Span) -> Int? {
+  end = min(span.end, span.start + @period)
+  for day in span.start..end by 64 {
+    word = @word_at(day)
+    matches = low_bits(if is_home { word } else { ~word }, min(end - day, 64))
+    if matches != 0 { return day + matches.trailing_zeros() }
+  }
+
+  none
+}
+
 // Returns a cycle that, within the span, is at home when both of these are. Its period is their
 // least common multiple, or the span's size if they don't come back into step that soon.
 pub fn Cycle.shared_with(self, other: Cycle, span: Span) -> Cycle {
