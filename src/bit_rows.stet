@@ -49,6 +49,23 @@ pub inline fn Bits.word_at(self, at: Int) -> u64 {
   straddle(@words[at / 64], @words[at / 64 + 1], at % 64)
 }
 
+// Counts the bits that differ from the one `shift` places later.
+pub fn Bits.differences_at_shift(self, shift: Size) -> Int {
+  require shift <= @size
+
+  compared = @size - shift
+  whole = compared / 64
+  near = @words[..whole + 1]
+  far = @words[shift / 64..][..whole + 2]
+  var count = 0
+  for i in 0..whole {
+    count += (near[i] ^ straddle(far[i], far[i + 1], shift % 64)).count_ones()
+  }
+
+  last = near[whole] ^ straddle(far[whole], far[whole + 1], shift % 64)
+  count + low_bits(last, compared % 64).count_ones()
+}
+
 // Returns the 64 bits that start `shift` bits into a pair of words.
 inline fn straddle(low: u64, high: u64, shift: Int) -> u64 {
   require 0 <= shift < 64

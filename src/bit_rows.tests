@@ -21,3 +21,14 @@ test "a word can be read at any position, and has zeros past the end" {
     }
   }
 }
+
+test "differences at every shift agree with a plain count" (words: List<u64>, last_width: Width) {
+  var bits = Bits()
+  for word in words.first_items(3) { bits.push_word(word, 64) }
+  bits.push_word(0x9e37_79b9_7f4a_7c15, last_width)
+  for shift in 0..=bits.size {
+    var expected = 0
+    for at in shift..bits.size { expected += Int(bits.has(at) != bits.has(at - shift)) }
+    expect bits.differences_at_shift(shift) == expected
+  }
+}

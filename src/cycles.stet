@@ -73,3 +73,14 @@ pub fn Cycle.shared_with(self, other: Cycle, span: Span) -> Cycle {
     Bits.from_words(period, at => @word_at(span.start + at) & other.word_at(span.start + at))
   Cycle(span.start, pattern)
 }
+
+// Returns the shortest pattern that gives the same cycle as this one.
+pub fn shortest_pattern(take pattern: Bits) -> Bits {
+  for period in 1..=pattern.size / 2 {
+    if pattern.size % period == 0 and pattern.differences_at_shift(period) == 0 {
+      return Bits.from_words(period, at => pattern.word_at(at))
+    }
+  }
+
+  pattern
+}

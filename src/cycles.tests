@@ -39,3 +39,6 @@ test "a shared cycle is no longer than it has to be" {
     == 84
   expect mine.shared_with(Cycle(0, irregular(199, 0)), Span { start: 0, end: 30 }).period == 30
 }
+
+expect shortest_pattern(bits_of("H..H..H..H..")) == bits_of("H..")
+expect shortest_pattern(bits_of("H..H..H")) == bits_of("H..H..H")
