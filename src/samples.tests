@@ -41,3 +41,27 @@ pub fn random_size(edit rng: random.Rng, most: Int) -> Int {
   limit = [3, 20, most][rng.below(3)]
   1 + rng.below(limit)
 }
+
+pub const mine = "..............HHHHHHH"
+pub const shifts = "....HHHH"
+pub const weekdays = ".....HH"
+
+// Returns school terms and the holidays after them, from the number of weeks in each.
+pub fn school(weeks: [(Int, Int)]) -> Text {
+  weeks.map(((term, holiday)) => weekdays.repeat(term) + "H".repeat(7 * holiday)).join("")
+}
+
+// Returns the picture with these days changed to their opposites.
+pub fn flipped(picture: Str, days: [Int]) -> Text {
+  var changed = ""
+  for at, day in picture.bytes {
+    changed.add(if (day == 'H') != days.has(at) { "H" } else { "." })
+  }
+
+  changed
+}
+
+pub fn random_calendar(seed: u64, start: Int, size: Size) -> Calendar {
+  (_, plain) = random_timeline(seed, size)
+  Calendar { start, days: Bits.filled_by(size, at => plain[at]) }
+}
