@@ -16,3 +16,12 @@
    missed: each answer is the one that we'd get by going through the calendars day by day.
 5. A crash, a bad calendar or two commands at once never lose what was saved, and a damaged file is
    refused and never answered from.
+
+## Other rules
+- Cycles of up to 366 days are discovered. Days with no pattern are kept as plain bits.
+- Each end of a calendar is projected by the nearest routine that reaches into that end's 52 weeks.
+  A routine is a piece with both kinds of day, which repeats at least twice and lasts four weeks (or
+  the whole calendar). So leave at the end isn't projected, unless it has lasted a year.
+- With no routine, those 52 weeks repeat, or the whole calendar if it's shorter.
+- They also repeat if they're more like the 52 beside them than like the routine, and the routine is
+  in both, as with two years of school terms. An exception then repeats only if both years had it.

@@ -1,0 +1,61 @@
+import ./discovery
+import ./samples { calendar_of, flipped, mine, school, shifts, weekdays }
+
+const school_year = [(8, 2), (13, 3), (7, 2), (11, 6)]
+
+// Returns a picture of the days just before or just after a calendar.
+fn projected(picture: Str, direction: Direction, size: Int) -> Text {
+  cycle = project(discovery.compress(calendar_of(picture)), direction)
+  start = if direction is :earlier { -size } else { picture.size }
+  List.filled_by(size, at => if cycle.is_home(start + at) { "H" } else { "." }).join("")
+}
+
+test "a roster carries on in step, in both directions, without its exceptions" {
+  picture = flipped(mine.repeat(60), [1, 1258])
+  expect projected(picture, each(Direction.all), 420) == mine.repeat(20)
+}
+
+test "a roster carries on from wherever its calendar stops" {
+  pattern = each(mine, shifts, weekdays, "..HH...HH..HHH", ".".repeat(28) + "H".repeat(28))
+  endless = pattern.repeat(30)
+  for start in 0..pattern.size by 3 {
+    for size in 2 * pattern.size..4 * pattern.size by 5 {
+      end = start + size
+      expect projected(endless[start..end], :later, 60) == endless[end..end + 60]
+    }
+  }
+}
+
+test "leave at the end of a calendar doesn't last forever" {
+  expect projected(mine.repeat(40) + "H".repeat(42), :later, 42) == mine.repeat(2)
+}
+
+test "a few odd days at the end don't become the roster" {
+  expect projected(mine.repeat(40) + "..H".repeat(7), :later, 42) == mine.repeat(2)
+}
+
+test "each end follows its own roster, even one that's new and much like the old" {
+  picture = weekdays.repeat(150) + "....HHH".repeat(10)
+  expect projected(picture, :later, 364) == "....HHH".repeat(52)
+  expect projected(picture, :earlier, 364) == weekdays.repeat(52)
+}
+
+test "school holidays come every year, and a sick day doesn't" {
+  years = each(2, 3, 6)
+  picture = flipped(school(school_year).repeat(years), [364 * years - 350])
+  expect projected(picture, :later, 728) == school(school_year).repeat(2)
+}
+
+test "school holidays that move a little are projected from the latest year" {
+  picture = school([(9, 2), (12, 3), (6, 2), (12, 6)]) + school(school_year)
+  expect projected(picture, :later, 364) == school(school_year)
+}
+
+test "a calendar with no routine is repeated" {
+  picture = each("H", ".", mine, "...HH..")
+  expect projected(picture, each(Direction.all), 3 * picture.size) == picture.repeat(3)
+}
+
+test "a year at home is taken as retirement" {
+  expect projected(mine.repeat(40) + "H".repeat(370), :later, 400) == "H".repeat(400)
+}
