@@ -48,28 +48,32 @@ pub fn Piece.home_before(self, day: Int) -> Int {
   @cycle.count(Span { start: @span.start, end: day }) + @gain_of_first(@exceptions_before(day))
 }
 
-fn Piece.exceptions_in(self, span: Span) -> [Exception] {
-  @exceptions[@exceptions_before(span.start)..@exceptions_before(span.end)]
+pub fn Piece.exception_days(self, span: Span) -> List<Int> {
+  inside = @exceptions[@exceptions_before(span.start)..@exceptions_before(span.end)]
+  inside.map(exception => exception.day)
+}
+
+// Returns a piece that follows the cycle, except that `is_home` decides the special days.
+pub fn Piece.with_special_days(
+  span: Span,
+  take cycle: Cycle,
+  take special_days: List<Int>,
+  is_home: fn(Int) -> Bool,
+) -> Piece {
+  special_days.sort()
+  special_days.dedup()
+  var piece = Piece(span, cycle)
+  for day in special_days { piece.set(day, is_home(day)) }
+  piece
 }
 
 // Returns a piece for the days that these two have in common, which is at home when both are.
 pub fn Piece.shared_with(self, other: Piece) -> Piece {
   span = @span.overlap(other.span)
-  var both = Piece(span, @cycle.shared_with(other.cycle, span))
-  for day in with_exceptions(
-    @exceptions_in(span).map(each => each.day),
-    other.exceptions_in(span),
-  ) {
-    both.set(day, @is_home(day) and other.is_home(day))
-  }
-
-  both
-}
-
-// Adds the exceptions' days to a list, and returns it in order with no repeats.
-fn with_exceptions(take days: List<Int>, exceptions: [Exception]) -> List<Int> {
-  for exception in exceptions { days.push(exception.day) }
-  days.sort()
-  days.dedup()
-  days
+  Piece.with_special_days(
+    span,
+    @cycle.shared_with(other.cycle, span),
+    @exception_days(span) + other.exception_days(span),
+    day => @is_home(day) and other.is_home(day),
+  )
 }

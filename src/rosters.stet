@@ -1,0 +1,88 @@
+// One person's days: the calendar that they supplied, the cycles that project it, and on top of
+// both their one-time changes. The changes are kept apart, so that the calendar is never lost under
+// one.
+import ./calendars { Calendar }
+import ./cycles { Cycle }
+import ./discovery
+import ./pieces { Piece }
+import ./projection { project }
+import ./spans { Span, all_dates }
+import ./timelines { Timeline }
+
+pub data Roster {
+  recorded: Timeline,
+  earlier: Cycle,
+  later: Cycle,
+  changes: Map<Int, Bool>,  // Whether they're at home, on each day that has been changed.
+}
+
+pub fn Roster.new(calendar: Calendar) -> Roster {
+  claim discovery.reads_back(result.recorded, calendar) and result.changes.is_empty()
+
+  recorded = discovery.compress(calendar)
+  (earlier, later) = (project(recorded, :earlier), project(recorded, :later))
+  Roster { recorded, earlier, later, changes: Map() }
+}
+
+pub fn Roster.is_home(self, day: Int) -> Bool {
+  // A one-time change wins over the cycle, over an exception and over a projection.
+  claim if @changes.get(day) is some(is_home) { result == is_home }
+
+  @changes.get(day) else @is_home_unchanged(day)
+}
+
+pub fn Roster.is_home_unchanged(self, day: Int) -> Bool {
+  // A projection never stands in for a recorded day.
+  claim if @recorded.span().has(day) { result == @recorded.is_home(day) }
+
+  span = @recorded.span()
+  if day < span.start { return @earlier.is_home(day) }
+  if day >= span.end { return @later.is_home(day) }
+  @recorded.is_home(day)
+}
+
+// Gives each day of the span a one-time change, or with none, takes their changes away.
+pub fn Roster.change(edit self, span: Span, is_home: Bool?) {
+  claim every day: Int {
+    @changes.get(day) == if span.has(day) { is_home } else { (old @changes).get(day) }
+  }
+
+  claim identical(self, Roster { ..old self, changes: @changes })
+
+  if is_home is some(state) {
+    for day in span.start..span.end { @changes[day] = state }
+  } else {
+    @changes.retain((day, _) => not span.has(day))
+  }
+}
+
+// Returns the span's days as pieces, with the projections and the changes worked in.
+pub fn Roster.timeline(self, span: Span) -> Timeline {
+  require all_dates.start <= span.start < span.end <= all_dates.end
+
+  changed = @changes.keys().sorted()
+  known = @recorded.span()
+  before = span.overlap(Span { start: all_dates.start, end: known.start })
+  after = span.overlap(Span { start: known.end, end: all_dates.end })
+
+  var parts = List<Piece>()
+  if not before.is_empty() {
+    parts.push(@part_of(Piece(before, @earlier), before, changed))
+  }
+
+  for piece in @recorded.pieces {
+    inside = piece.span.overlap(span)
+    if not inside.is_empty() { parts.push(@part_of(piece, inside, changed)) }
+  }
+
+  if not after.is_empty() { parts.push(@part_of(Piece(after, @later), after, changed)) }
+  Timeline(parts)
+}
+
+// Cuts a piece down to the span, and applies the changes there. `changed` has their days, in order.
+fn Roster.part_of(self, piece: Piece, span: Span, changed: [Int]) -> Piece {
+  first = changed.partition_point(day => day < span.start)
+  end = changed.partition_point(day => day < span.end)
+  special_days = piece.exception_days(span) + changed[first..end]
+  Piece.with_special_days(span, piece.cycle, special_days, day => @is_home(day))
+}
