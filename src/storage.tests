@@ -1,0 +1,54 @@
+import ./samples { calendar_of, flipped, mine, random_calendar }
+
+type Start = Int where all_dates.start <= it <= all_dates.end - 500
+type Days = Int where 1 <= it <= 500
+
+fn miner() -> Roster { Roster(calendar_of(flipped(mine.repeat(174), [3, 5, 14]))) }
+
+fn book_of(take roster: Roster) -> Book { Book { people: Map.of_pairs([("sam", roster)]) } }
+
+test "every day is the same after saving" (seed: u64, start: Start, size: Days, is_home: Bool) {
+  var roster = Roster(random_calendar(seed, start, size))
+  roster.change(Span { start, end: start + 3 }, is_home)
+  book = decode(encode(book_of(roster)))
+  loaded = book.roster("sam")
+  expect loaded.recorded == roster.recorded and loaded.changes == roster.changes
+  for day in start - 400..start + size + 400 { expect loaded.is_home(day) == roster.is_home(day) }
+}
+
+test "ten years at the mine, worked by hand" {
+  pattern: SavedPattern = (21, [0, 0b1100_0000, 0b1_1111])
+  expect pack_roster(miner()).pieces
+    == [SavedPiece { days: 3654, pattern, gaps: [3, 1, 8], running_count: 174 * 7 + 1 }]
+  expect encode(book_of(miner())).size < 80
+}
+
+test "a flipped bit or a lost ending is refused" {
+  contents = encode(book_of(miner()))
+  for at in 0..contents.size {
+    expect decode(contents[..at]) fails Damaged {}
+    for bit in 0..8 {
+      var damaged = copy contents
+      damaged[at] ^= u8(1) << bit
+      expect decode(damaged) fails Damaged {}
+    }
+  }
+}
+
+type Fault = no_pieces | no_days | too_late | no_period | short_pattern | far_gap | count | change
+
+test "an impossible roster is refused, whatever its checksum" {
+  var saved = pack_roster(miner())
+  match each(Fault.all) {
+    :no_pieces => saved.pieces.clear()
+    :no_days => saved.pieces[0].days = 0
+    :too_late => saved.start = all_dates.end - 3653
+    :no_period => saved.later = (0, [])
+    :short_pattern => saved.earlier = (9, [1])
+    :far_gap => saved.pieces[0].gaps.push(3639)
+    :count => saved.pieces[0].running_count += 1
+    :change => saved.changes[all_dates.end] = true
+  }
+
+  expect unpack_roster(saved) is none
+}
