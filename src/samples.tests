@@ -65,3 +65,14 @@ pub fn random_calendar(seed: u64, start: Int, size: Size) -> Calendar {
   (_, plain) = random_timeline(seed, size)
   Calendar { start, days: Bits.filled_by(size, at => plain[at]) }
 }
+
+// Returns a calendar as someone would write it, with a line for each day.
+pub fn written(picture: Str, first: Str) -> Text {
+  var text = ""
+  for at, day in picture.bytes {
+    word = if day == 'H' { "home" } else { "away" }
+    text.add("{Date.from_day_number(day_of(first) + at)} {word}\n")
+  }
+
+  text
+}
