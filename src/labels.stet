@@ -31,6 +31,6 @@ pub fn day_line(roster: Roster, day: Int) -> Text {
   line
 }
 
-fn word(is_home: Bool) -> Str {
+pub fn word(is_home: Bool) -> Str {
   if is_home { "home" } else { "away" }
 }

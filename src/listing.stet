@@ -1,6 +1,9 @@
 // Describes how a roster is stored.
+import ./cycles { Cycle }
 import ./labels
 import ./rosters { Roster }
+
+const days_per_line = 70
 
 pub fn summary(name: Str, roster: Roster) -> Text {
   span = roster.recorded.span()
@@ -9,4 +12,41 @@ pub fn summary(name: Str, roster: Roster) -> Text {
   exception_count = roster.recorded.pieces.sum(piece => piece.exceptions.size)
   exceptions = exception_count.with_noun("exception", "exceptions")
   "{name}: {days} from {labels.dates(span, span)}, in {pieces} with {exceptions}"
+}
+
+pub fn describe(name: Str, roster: Roster) -> List<Text> {
+  known = roster.recorded.span()
+  var lines: List<Text> = [summary(name, roster)]
+  lines.push("  earlier days (projected): {cycle_title(roster.earlier)}")
+  lines.append(picture(roster.earlier, known.start))
+  for at, piece in roster.recorded.pieces {
+    so_far = roster.recorded.totals[at + 1]
+    dates = labels.dates(piece.span, known)
+    lines.push("  {dates}: {cycle_title(piece.cycle)}, {so_far} at home so far")
+    lines.append(picture(piece.cycle, piece.span.start))
+    for day in piece.exception_days(piece.span) {
+      lines.push("    except {labels.date(day, known)} {labels.word(piece.is_home(day))}")
+    }
+  }
+
+  lines.push("  later days (projected): {cycle_title(roster.later)}")
+  lines.append(picture(roster.later, known.end))
+  for day in roster.changes.keys().sorted() { lines.push("  {labels.day_line(roster, day)}") }
+  lines
+}
+
+fn cycle_title(cycle: Cycle) -> Text {
+  if cycle.is_constant() {
+    "all {labels.word(cycle.is_home(0))}"
+  } else {
+    "{cycle.period}-day cycle"
+  }
+}
+
+// Draws one period from `start`, with H for a day at home and a dot for a day away.
+fn picture(cycle: Cycle, start: Int) -> List<Text> {
+  if cycle.is_constant() { return [] }
+
+  days = List.filled_by(cycle.period, at => if cycle.is_home(start + at) { "H" } else { "." })
+  days.chunks(days_per_line).map(line => "    {line.join("")}")
 }

@@ -22,6 +22,15 @@ Options is cli.Cli { book as "BOOK", command as "COMMAND" }
 type Command =
   | add(name: Name, calendar: cli.FileOrDash)    // add someone's calendar, or replace it
   | days(name: Name, first: Date?, last: Date?)  // print their calendar, one day or a span
+  | cycles(name: Name?)                          // show the cycles and exceptions that were found
+  | change(name: Name, Change)                   // make a one-time change to a day or a span
+  | undo(name: Name, first: Date, last: Date?)   // take back the changes to a day or a span
+  | remove(name: Name)                           // remove someone's calendar and changes
+
+data Change { place: Place, first: Date, last: Date? }
+type Place = home | away
+
+Change is cli.Cli { place as "PLACE", first as "FIRST", last as "LAST" }
 
 type Name = Text where is_name(it), "a name can't be blank or have control characters"
 
@@ -49,6 +58,15 @@ fn run(path: Path, command: Command) {
         if first is some(date) { span_of(date, last) } else { roster.recorded.span() },
       )
     }
+    :cycles(only) => {
+      book = load(path)
+      for name in if only is some(name) { [name] } else { book.people.keys() } {
+        for line in listing.describe(name, book.roster(name)) { Console.print(line) }
+      }
+    }
+    :change(name, to) => change_days(path, name, span_of(to.first, to.last), to.place is :home)
+    :undo(name, first, last) => change_days(path, name, span_of(first, last), none)
+    :remove(name) => update(path, (edit book) => book.remove(name))
   }
 }
 
@@ -56,6 +74,10 @@ fn add(path: Path, name: Str, calendar: Path?) {
   roster = Roster(calendars.parse(io.reader_or_stdin(calendar).read_all()))
   update(path, (edit book) => book.put(name, roster))
   Console.print(listing.summary(name, roster))
+}
+
+fn change_days(path: Path, name: Str, span: Span, is_home: Bool?) {
+  update(path, (edit book) => book.roster(name).change(span, is_home))
 }
 
 fn print_days(roster: Roster, span: Span) {

@@ -45,6 +45,46 @@ test "days past either end are marked" with scenarios {
   })
 }
 
+test "a change overrides the cycle, outlives a new calendar and can be undone" with scenarios {
+  with_book(() => {
+    expect printed("change sam home 2027-01-05 2027-01-06") == ""
+    _ = printed("add sam sam.txt")
+    expect printed("days sam 2027-01-06 2027-01-07")
+      == "2027-01-06 home (changed, was away)\n2027-01-07 away\n"
+    expect printed("undo sam 2027-01-01 2027-12-31") == ""
+    expect printed("days sam") == sam()
+  })
+}
+
+test "the cycles are listed, with their exceptions and changes" with scenarios {
+  with_book(() => {
+    _ = printed("change sam home 2027-03-29")
+    expect printed(each("cycles", "cycles sam")) == """
+      sam: 84 days from 2027-01-04 to 2027-03-28, in 1 piece with 1 exception
+        earlier days (projected): 21-day cycle
+          ..............HHHHHHH
+        2027-01-04 to 2027-03-28: 21-day cycle, 29 at home so far
+          ..............HHHHHHH
+          except 2027-01-30 home
+        later days (projected): 21-day cycle
+          ..............HHHHHHH
+        2027-03-29 (projected) home (changed, was away)
+
+      """
+  })
+}
+
+test "changing or removing one person leaves the others alone" with scenarios {
+  with_book(() => {
+    _ = printed("add jo jo.txt")
+    _ = printed("change jo home 2027-01-01 2027-12-31")
+    expect printed("remove jo") == ""
+    expect printed("days sam") == sam()
+    expect run_command("book {each("remove jo", "cycles jo", "undo jo 2027-01-01")}")
+      == refused("the book has no calendar for jo")
+  })
+}
+
 test "a bad calendar leaves the book alone, and projected days can't be added" with scenarios {
   with_book(() => {
     before = read_file_bytes("book")
@@ -78,6 +118,9 @@ expect is_name("Zoë and Max") and not is_name(each("", " ", "a\nb"))
 table Writer  | arguments: Str {
   add_jo      | "book add jo jo.txt"
   replace_sam | "book add sam jo.txt"
+  change      | "book change sam home 2027-01-05"
+  undo        | "book undo sam 2027-01-05"
+  remove      | "book remove sam"
 }
 
 test "two commands at once act as if one ran after the other" with scenarios {
