@@ -6,12 +6,14 @@ import error
 import io
 import system
 import time { Date }
+import zone
+import ./answers { Together }
 import ./books { Book }
 import ./calendars
 import ./labels
 import ./listing
 import ./rosters { Roster }
-import ./spans { Span }
+import ./spans { Span, all_dates }
 import ./storage
 
 // Keeps calendars in the file BOOK as cycles and exceptions, and finds the days at home together.
@@ -23,25 +25,51 @@ type Command =
   | add(name: Name, calendar: cli.FileOrDash)    // add someone's calendar, or replace it
   | days(name: Name, first: Date?, last: Date?)  // print their calendar, one day or a span
   | cycles(name: Name?)                          // show the cycles and exceptions that were found
-  | change(name: Name, Change)                   // make a one-time change to a day or a span
+  | change(name: Name, Change)                   // make a one-time change, to home or away
   | undo(name: Name, first: Date, last: Date?)   // take back the changes to a day or a span
   | remove(name: Name)                           // remove someone's calendar and changes
+  | count(first: Date, last: Date, Count)        // count the days together in a span
+  | nth(n: Positive, Nth)                        // find the Nth day together
+  | free(Free)                                   // find the next free week together
 
 data Change { place: Place, first: Date, last: Date? }
 type Place = home | away
 
 Change is cli.Cli { place as "PLACE", first as "FIRST", last as "LAST" }
 
+data Count {
+  who: List<Name>,  // a person to include, rather than everyone
+}
+
+data Nth {
+  from: Date?,      // the first day to look at, rather than today
+  who: List<Name>,  // a person to include, rather than everyone
+}
+
+data Free {
+  days: Positive = 7,  // how many days in a row
+  from: Date?,         // the first day to look at, rather than today
+  who: List<Name>,     // a person to include, rather than everyone
+}
+
+type Positive = Int where it >= 1
 type Name = Text where is_name(it), "a name can't be blank or have control characters"
 
 fn is_name(text: Str) -> Bool {
   not text.is_blank() and not text.char_list().any(c => c.is_unsafe_to_print())
 }
 
+// A search found nothing among these dates.
+data NotFound { dates: Text }
+
+NotFound is Shown {
+  fn text(self) -> Text { "there's none from {@dates}" }
+}
+
 fn main() -> u8 {
   options = cli.read<Options>("roster") catch e { return cli.report(e) }
   run(options.book.path(), options.command) catch e {
-    return io.report(2, "roster: {system.unquoted_line("{e}")}")
+    return io.report(if e is NotFound(_) { 1 } else { 2 }, "roster: {system.unquoted_line("{e}")}")
   }
 
   0
@@ -67,7 +95,23 @@ fn run(path: Path, command: Command) {
     :change(name, to) => change_days(path, name, span_of(to.first, to.last), to.place is :home)
     :undo(name, first, last) => change_days(path, name, span_of(first, last), none)
     :remove(name) => update(path, (edit book) => book.remove(name))
+    :count(first, last, options) => {
+      Console.print(combine(path, options.who, span_of(first, last)).count())
+    }
+    :nth(n, options) => {
+      together = combine(path, options.who, onward(options.from))
+      Console.print(together.nth(n) else fail NotFound { dates: together.dates() })
+    }
+    :free(options) => {
+      together = combine(path, options.who, onward(options.from))
+      Console.print(together.next_run(options.days) else fail NotFound { dates: together.dates() })
+    }
   }
+}
+
+fn combine(path: Path, who: [Text], span: Span) -> Together {
+  book = load(path)
+  Together(book, if who.is_empty() { book.people.keys() } else { who }, span)
 }
 
 fn add(path: Path, name: Str, calendar: Path?) {
@@ -89,6 +133,12 @@ fn span_of(first: Date, last: Date?) -> Span {
   through = last else first
   if through.is_before(first) { fail error.other("the last date is before the first") }
   Span.through(first, through)
+}
+
+// Returns every day from this one on, or from today.
+fn onward(from: Date?) -> Span {
+  first = from else zone.local(system.time_zone()).to_local(Clock.now()).date
+  Span { start: first.day_number(), end: all_dates.end }
 }
 
 fn load(path: Path) -> Book { storage.decode(io.read(path)) }

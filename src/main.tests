@@ -85,6 +85,44 @@ test "changing or removing one person leaves the others alone" with scenarios {
   })
 }
 
+test "the family's questions" with scenarios {
+  with_book(() => {
+    _ = printed("add jo jo.txt")
+
+    // They share January 21 to 24 and 30, February 8, 9 and 14, March 2 to 5, and March 26 to 28.
+    expect printed("count 2027-01-04 2027-03-21")
+      == "12 days together from 2027-01-04 to 2027-03-21\n"
+    expect printed("count 2027-03-01 2027-03-28")
+      == "7 days together from 2027-03-01 to 2027-03-28 (projected): 4 recorded, 3 projected\n"
+    expect printed("nth 10 --from 2027-01-04") == "2027-03-03\n"
+    expect printed("nth 13 --from 2027-01-04") == "2027-03-26 (projected)\n"
+    expect printed("free --from 2027-01-22 --days 4") == "2027-03-02 to 2027-03-05\n"
+    expect printed("free --from 2027-03-02 --who sam") == "2027-03-22 to 2027-03-28\n"
+    expect run_command("book free --from 2027-01-04")
+      == refused("there's none from 2027-01-04 to 9999-12-31 (projected)", exit_code: 1)
+
+    _ = printed("change jo home 2027-02-10 2027-02-13")
+    expect printed("free --from 2027-01-04") == "2027-02-08 to 2027-02-14\n"
+  })
+}
+
+test "a search starts today, unless it's given a date" with scenarios {
+  with_book(() => {
+    today = time.date(Clock.now())
+    expect run_command("book free --days 8") == run_command("book free --days 8 --from {today}")
+  })
+}
+
+test "a question that can't be asked" with scenarios {
+  with_book(() => {
+    expect run_command(each("book nth 0", "book free --days 0")).exit_code == 2
+    expect run_command("book free --who sam --who pat")
+      == refused("the book has no calendar for pat")
+    _ = printed("remove sam")
+    expect run_command("book free") == refused("the book has no calendars")
+  })
+}
+
 test "a bad calendar leaves the book alone, and projected days can't be added" with scenarios {
   with_book(() => {
     before = read_file_bytes("book")
