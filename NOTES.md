@@ -23,5 +23,9 @@
   A routine is a piece with both kinds of day, which repeats at least twice and lasts four weeks (or
   the whole calendar). So leave at the end isn't projected, unless it has lasted a year.
 - With no routine, those 52 weeks repeat, or the whole calendar if it's shorter.
-- They also repeat if they're more like the 52 beside them than like the routine, and the routine is
-  in both, as with two years of school terms. An exception then repeats only if both years had it.
+- They also repeat for a school: a calendar of two years or more, whose routine has four like weeks
+  that the year beside them has too, and whose end year predicts that year better than its routine
+  does. An exception then repeats only if both years had it. With under two years of school, the
+  holidays may not be projected.
+- A day of a shared answer is projected if it's outside the calendar of anyone who was asked about.
+- Undoing a day that has no change does nothing, and succeeds.

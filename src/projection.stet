@@ -48,20 +48,28 @@ fn is_routine(piece: Piece, whole: Span) -> Bool {
     and size >= min(convincing_days, whole.size())
 }
 
-// Whether the nearest year is more like the year beside it than like the routine, as a school's is.
-// That's also so of someone who has only just changed rosters, so the routine has to be in both.
+// Whether the calendar is like a school's: it has terms, and the nearest year is a better guide
+// than the routine is to the year beside it.
 fn is_yearly(recorded: Timeline, routine: Piece, nearest_year: Span, inward: Int) -> Bool {
-  var like_other_year = 0, like_routine = 0, run = 0, is_in_both_years = false
+  var year_is_right = 0, routine_is_right = 0
   for day in nearest_year.start..nearest_year.end {
-    is_home = recorded.is_home(day)
-    is_usual = is_home == recorded.is_home(day + inward)
-    like_other_year += Int(is_usual)
-    like_routine += Int(is_home == routine.cycle.is_home(day))
-    run = if is_usual and routine.span.has(day) { run + 1 } else { 0 }
-    if run >= convincing_days { is_in_both_years = true }
+    actual = recorded.is_home(day + inward)
+    year_is_right += Int(recorded.is_home(day) == actual)
+    routine_is_right += Int(routine.cycle.is_home(day + inward) == actual)
   }
 
-  is_in_both_years and like_other_year > like_routine
+  // A new roster or a new crew is a poor guide to the other year too, but has no term in both.
+  span = routine.span.overlap(nearest_year)
+  year_is_right > routine_is_right
+    and any start in span.start..=span.end - convincing_days { is_term(recorded, start, inward) }
+}
+
+// Whether the weeks from `start` are alike, have both kinds of day, and are in the other year too.
+fn is_term(recorded: Timeline, start: Int, inward: Int) -> Bool {
+  0 < recorded.count(Span { start, end: start + 7 }) < 7 and every at in 0..convincing_days {
+    usual = recorded.is_home(start + at % 7)
+    recorded.is_home(start + at) == usual and recorded.is_home(start + at + inward) == usual
+  }
 }
 
 fn repeat(span: Span, is_home: fn(Int) -> Bool) -> Cycle {

@@ -51,6 +51,19 @@ test "school holidays that move a little are projected from the latest year" {
   expect projected(picture, :later, 364) == school(school_year)
 }
 
+test "one year of even terms doesn't send the holidays drifting through the seasons" {
+  picture =
+    school([(11, 2), (11, 2), (10, 2), (9, 5)]) + school([(13, 3), (10, 2), (10, 2), (10, 2)])
+  days = projected(picture, :later, 728)
+  expect days[..364] == days[364..] and days.ends_with(school([(10, 2), (10, 2)]))
+}
+
+test "a swap to the crew whose days match last year's isn't taken for a yearly event" {
+  expect projected(shifts.repeat(100) + "HHHH" + shifts.repeat(20), :later, 400)
+    == shifts.repeat(50)
+  expect projected(mine.repeat(40) + "HHHHHHH" + mine.repeat(8), :later, 420) == mine.repeat(20)
+}
+
 test "a calendar with no routine is repeated" {
   picture = each("H", ".", mine, "...HH..")
   expect projected(picture, each(Direction.all), 3 * picture.size) == picture.repeat(3)
