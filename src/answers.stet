@@ -12,15 +12,29 @@ pub type Together {
 
 // Combines these people's cycles over a span.
 pub fn Together.new(book: Book, names: [Text], span: Span) -> Together fails LookupError {
+  // A day that's beyond anyone's calendar never passes for a recorded one.
+  claim if succeeds {
+    every day: Int { result.recorded.has(day) == all_recorded(book, names, day) }
+  }
+
   first = book.roster(names.first() else fail :nobody)
   var timeline = first.timeline(span), recorded = first.recorded.span()
-  for name in names[1..] {
-    roster = book.roster(name)
+  for at in 1..names.size {
+    invariant every day: Int { recorded.has(day) == all_recorded(book, names[..at], day) }
+
+    roster = book.roster(names[at])
     timeline = timeline.shared_with(roster.timeline(span))
     recorded = recorded.overlap(roster.recorded.span())
   }
 
   Together { timeline, recorded }
+}
+
+spec fn all_recorded(book: Book, names: [Text], day: Int) -> Bool {
+  every name in names {
+    book.people.get(name) is some(roster)
+      and roster.recorded.span().start <= day < roster.recorded.span().end
+  }
 }
 
 pub fn Together.count(self) -> Text {

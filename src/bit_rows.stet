@@ -69,10 +69,18 @@ pub fn Bits.differences_at_shift(self, shift: Size) -> Int {
 // Returns the 64 bits that start `shift` bits into a pair of words.
 inline fn straddle(low: u64, high: u64, shift: Int) -> u64 {
   require 0 <= shift < 64
+  claim every at in 0..64 {
+    source = if at + shift < 64 { low >> (at + shift) } else { high >> (at + shift - 64) }
+    (result >> at) & 1 == source & 1
+  } by bits
 
   (low >> shift) | ((high <<% 1) <<% (63 - shift))  // Two shifts, since one of 64 isn't allowed.
 }
 
 pub inline fn low_bits(word: u64, width: Width) -> u64 {
+  claim every at in 0..64 {
+    (result >> at) & 1 == if at < width { (word >> at) & 1 } else { 0 }
+  } by bits
+
   if width == 64 { word } else { word & ((u64(1) << width) - 1) }
 }

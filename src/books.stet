@@ -16,6 +16,11 @@ pub LookupError is Shown {
 
 // Adds someone, or replaces their calendar.
 pub fn Book.put(edit self, name: Str, take roster: Roster) {
+  claim @people.get(name) is some(now) and now.recorded == (old roster).recorded
+  claim every other: Text {
+    other == name or @people.get(other) == (old @people).get(other)
+  }
+
   // A new calendar doesn't wipe out their one-time changes.
   claim if (old @people).get(name) is some(was) {
     @people.get(name) is some(now) and now.changes == was.changes
