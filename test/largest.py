@@ -1,0 +1,49 @@
+#!/usr/bin/env python3
+"""Runs three calendars of nearly ten thousand years through the built program, $PROGRAM, and
+compares its answers with ones that are worked out day by day."""
+import datetime
+import os
+import random
+import subprocess
+
+DATES = [datetime.date.fromordinal(n + 1).isoformat() for n in range(datetime.date.max.toordinal())]
+DAYS = range(len(DATES))
+
+
+def roster(*arguments, calendar=None):
+    command = [os.environ["PROGRAM"], "book", *map(str, arguments)]
+    return subprocess.check_output(command, input=calendar, text=True)
+
+
+def add(name, days):
+    calendar = "".join(f"{date} {'home' if home else 'away'}\n" for date, home in zip(DATES, days))
+    roster("add", name, "-", calendar=calendar)
+    assert roster("days", name) == calendar, f"{name} doesn't read back"
+
+
+def check_questions(shared):
+    count = roster("count", DATES[0], DATES[-1])
+    assert count == f"{len(shared):,} days together from {DATES[0]} to {DATES[-1]}\n", count
+    for n in [1, 10, len(shared) // 2, len(shared)]:
+        assert roster("nth", n, "--from", DATES[0]) == f"{DATES[shared[n - 1]]}\n", n
+    week = next(first for first, last in zip(shared, shared[6:]) if last == first + 6)
+    assert roster("free", "--from", DATES[0]) == f"{DATES[week]} to {DATES[week + 6]}\n"
+
+
+random.seed(1)
+mine = [(day % 21 >= 14) != (random.random() < 0.005) for day in DAYS]
+shifts = [(day + day // 1500) % 8 >= 4 or day % 400 < 16 for day in DAYS]
+noise = [random.random() < 0.5 for _ in DAYS]
+
+add("mine", mine)
+assert os.path.getsize("book") < len(DAYS) / 8 / 10, "a regular roster should take far less than its bits"
+add("shifts", shifts)
+add("noise", noise)
+assert roster("cycles").startswith("mine: 3,652,059 days from 0001-01-01 to 9999-12-31, in 1 piece ")
+
+all_three = [day for day in DAYS if mine[day] and shifts[day] and noise[day]]
+check_questions(all_three)
+roster("change", "noise", "home", "0000-01-01", "9999-12-31")
+check_questions([day for day in DAYS if mine[day] and shifts[day]])
+roster("undo", "noise", "0000-01-01", "9999-12-31")
+check_questions(all_three)
