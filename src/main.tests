@@ -162,6 +162,7 @@ table Writer  | arguments: Str {
 }
 
 test "two commands at once act as if one ran after the other" with scenarios {
+  set_time_limit(120s)
   (first, second) = (each(Writer.all), each(Writer.all))
   with_book(() => check_concurrent(first.arguments, second.arguments))
 }
