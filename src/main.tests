@@ -2,7 +2,7 @@
 import server/scenarios {
   CommandResult, check_all_or_nothing, check_concurrent, read_file, read_file_bytes, run_command,
 }
-import ./samples { flipped, mine, shifts, written }
+import ./samples { flipped, mine, shifts, with_leave, worked, written }
 
 // Sam's calendar ends on 2027-03-28, and Jo's on 2027-03-21.
 fn sam() -> Text { written(flipped(mine.repeat(4), [26]), "2027-01-04") }
@@ -103,6 +103,50 @@ test "the family's questions" with scenarios {
 
     _ = printed("change jo home 2027-02-10 2027-02-13")
     expect printed("free --from 2027-01-04") == "2027-02-08 to 2027-02-14\n"
+  })
+}
+
+// Adds a calendar that starts on 2026-01-05, and returns what's printed.
+fn added(name: Str, picture: Str) -> Text {
+  printed("add {name} -", input: written(picture, "2026-01-05"))
+}
+
+fn year_at_the_mine() -> Text { with_leave(worked(mine, 364), [(84, 14), (273, 14)]) }
+
+test "leave doesn't shift the days after a calendar" with scenarios {
+  scenarios.run(main, autostart: false, () => {
+    expect added("mine", year_at_the_mine())
+      == "mine: 364 days from 2026-01-05 to 2027-01-03, in 1 piece with 0 exceptions\n"
+    expect printed("free --from 2027-01-04") == "2027-01-11 (projected) to 2027-01-17 (projected)\n"
+  })
+}
+
+test "leave doesn't shift the days before a calendar" with scenarios {
+  with_book(() => {
+    expect added("half", with_leave(worked(mine, 182), [(84, 14)]))
+      == "half: 182 days from 2026-01-05 to 2026-07-05, in 1 piece with 0 exceptions\n"
+    expect printed("days half 2025-12-28 2025-12-29")
+      == "2025-12-28 (projected) away\n2025-12-29 (projected) home\n"
+  })
+}
+
+test "leave and swapped days don't come round again" with scenarios {
+  picture = with_leave(flipped(worked(shifts, 364), [33, 37, 354, 358]), [(208, 12), (304, 12)])
+  with_book(() => {
+    expect added("shifts", picture)
+      == "shifts: 364 days from 2026-01-05 to 2027-01-03, in 2 pieces with 4 exceptions\n"
+    expect printed("count 2027-01-04 2027-12-31 --who shifts")
+      == "182 days together from 2027-01-04 (projected) to 2027-12-31 (projected): "
+        + "0 recorded, 182 projected\n"
+  })
+}
+
+test "a long break that's part of the cycle does come round again" with scenarios {
+  with_book(() => {
+    expect added("long", (shifts.repeat(10) + "H".repeat(16)).repeat(5))
+      == "long: 480 days from 2026-01-05 to 2027-04-29, in 1 piece with 0 exceptions\n"
+    expect printed("free --from 2027-05-01 --days 14 --who long")
+      == "2027-07-15 (projected) to 2027-07-28 (projected)\n"
   })
 }
 

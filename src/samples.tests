@@ -61,6 +61,22 @@ pub fn flipped(picture: Str, days: [Int]) -> Text {
   changed
 }
 
+// Returns `size` days of a pattern that has a turn starting on day 0.
+pub fn worked(pattern: Str, size: Size, start: Int = 0) -> Text {
+  pattern.repeat(size / pattern.size + 2)[start.floor_mod(pattern.size)..][..size]
+}
+
+// Returns the picture with spells at home, from the first day and the size of each.
+pub fn with_leave(picture: Str, spells: [(Int, Int)]) -> Text {
+  var changed = ""
+  for at, day in picture.bytes {
+    is_leave = spells.any(((start, size)) => start <= at < start + size)
+    changed.add(if day == 'H' or is_leave { "H" } else { "." })
+  }
+
+  changed
+}
+
 pub fn random_calendar(seed: u64, start: Int, size: Size) -> Calendar {
   (_, plain) = random_timeline(seed, size)
   Calendar { start, days: Bits.filled_by(size, at => plain[at]) }
