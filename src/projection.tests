@@ -1,5 +1,9 @@
+import random
 import ./discovery
-import ./samples { calendar_of, flipped, mine, school, shifts, weekdays }
+import ./plain_rule
+import ./samples {
+  calendar_of, flipped, mine, random_size, school, shifts, weekdays, with_leave, worked,
+}
 
 const school_year = [(8, 2), (13, 3), (7, 2), (11, 6)]
 
@@ -71,4 +75,53 @@ test "a calendar with no routine is repeated" {
 
 test "a year at home is taken as retirement" {
   expect projected(mine.repeat(40) + "H".repeat(370), :later, 400) == "H".repeat(400)
+}
+
+// Expects the pattern, with a turn starting on day 0, for over a year beyond each end.
+fn expect_in_step(picture: Str, pattern: Str) {
+  expect projected(picture, :later, 400) == worked(pattern, 400, start: picture.size)
+  expect projected(picture, :earlier, 400) == worked(pattern, 400, start: -400)
+}
+
+test "a year at the mine stays in step, whichever two turns are leave" {
+  for second in 0..17 {
+    for first in 0..second {
+      expect_in_step(with_leave(worked(mine, 364), [(21 * first, 14), (21 * second, 14)]), mine)
+    }
+  }
+}
+
+// Three spells are too few to be a longer cycle, and none of these rosters is a school's.
+test "past leave neither shifts a roster nor comes round again" (seed: u64) {
+  var rng = random.new(seed)
+  for pattern in [mine, shifts, "..HH...HH..HHH", "........HHHHHH", "......HHH"] {
+    for size in [364, rng.between(365, 900)] {
+      spells = List.filled_by(rng.between(1, 3), _ => (rng.below(size - 7), rng.between(7, 28)))
+      expect_in_step(with_leave(worked(pattern, size), spells), pattern)
+    }
+  }
+}
+
+// Returns a calendar whose roster, leave and odd days may each be a little beyond the rule's limit.
+fn disturbed_roster(seed: u64) -> Text {
+  var rng = random.new(seed), days = "", period = 1 + random_size(edit rng, 59)
+  while days.size < period {
+    days.add(".".repeat(random_size(edit rng, 9)) + "H".repeat(random_size(edit rng, 9)))
+  }
+
+  size = 1 + rng.below([60, 364, 727][rng.below(3)])  // Two years could be a school's.
+  spells = List.filled_by(rng.below(6), _ => (rng.below(size), 4 + random_size(edit rng, 60)))
+  odd_days = List.filled_by(rng.below(8), _ => rng.below(size))
+  flipped(with_leave(worked(days[..period - 1] + "H", size, rng.below(period)), spells), odd_days)
+}
+
+fn backwards(picture: Str) -> Text { picture.bytes.reversed().utf8_lossy() }
+
+test "each end follows the roster that fits it best, if there's no longer cycle" (seed: u64) {
+  picture = disturbed_roster(seed)
+  turn = plain_rule.best_roster(picture) else return
+  if any period in turn.size + 1..=366 { plain_rule.has_four_turns(picture, period) } { return }
+
+  expect projected(picture, :later, 400) == worked(turn, 400)
+  expect backwards(projected(backwards(picture), :earlier, 400)) == worked(turn, 400)
 }
