@@ -6,7 +6,7 @@ import ./calendars { Calendar }
 import ./cycles { Cycle, shortest_pattern }
 import ./spans { Span }
 
-const max_period = 366
+pub const max_period = 366
 
 // The small windows see short stretches, and the large ones see long cycles through their noise.
 const window_sizes = [32, 64, 128, 256, 512, 1024, 2048]

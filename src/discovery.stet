@@ -93,7 +93,7 @@ fn advance(edit tracks: [Track], day: i32, cheapest: Int) -> Int {
 }
 
 // Returns a piece that has an exception for each day that the cycle gets wrong.
-fn fit(calendar: Calendar, span: Span, cycle: Cycle) -> Piece {
+pub fn fit(calendar: Calendar, span: Span, cycle: Cycle) -> Piece {
   var piece = Piece(span, Cycle(span.start, cycle.pattern_from(span.start)))
   for start in span.start..span.end by 64 {
     var misses = low_bits(cycle.word_at(start) ^ calendar.word_at(start), min(span.end - start, 64))

@@ -31,7 +31,10 @@ fn days_right(weeks: Str, turn: Str) -> Int? {
   rostered = endless.last_bytes(weeks.size)
   var wrong_in_leave = List<Int>(), start = 0
   for spell in weeks.split('.') {
-    if spell.size >= 7 { wrong_in_leave.push(rostered[start..][..spell.size].count(".")) }
+    if spell.size >= 7 {
+      wrong_in_leave.push(rostered[start..][..spell.size].count("."))
+    }
+
     start += spell.size + 1
   }
 

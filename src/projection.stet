@@ -1,7 +1,10 @@
 // Chooses the cycle that carries a calendar on past one of its ends. The piece at that end won't
 // always do: a calendar that stops during a holiday doesn't mean that the holiday lasts forever.
 import ./bit_rows { Bits }
+import ./calendars { Calendar }
+import ./candidates { max_period }
 import ./cycles { Cycle, shortest_pattern }
+import ./fitting { max_roster_days }
 import ./pieces { Piece }
 import ./spans { Span }
 import ./timelines { Timeline }
@@ -13,7 +16,8 @@ const convincing_days = 28
 
 pub type Direction = earlier | later
 
-pub fn project(recorded: Timeline, direction: Direction) -> Cycle {
+// `recorded` is the calendar, compressed.
+pub fn project(calendar: Calendar, recorded: Timeline, direction: Direction) -> Cycle {
   whole = recorded.span()
 
   // Adding `inward` to a day of the nearest year gives the same day of the year beside it.
@@ -27,7 +31,10 @@ pub fn project(recorded: Timeline, direction: Direction) -> Cycle {
   })
 
   nearest = if direction is :earlier { routines.first() } else { routines.last() }
-  routine = nearest else return repeat(nearest_year, day => recorded.is_home(day))
+  roster = best_roster(calendar, nearest_year, direction)
+  follows_roster = roster is some(best) and not is_outranked(calendar, best, nearest?.cycle.period)
+  chosen = if follows_roster { roster } else { nearest }
+  routine = chosen else return repeat(nearest_year, day => recorded.is_home(day))
   if whole.size() < 2 * year or not is_yearly(recorded, routine, nearest_year, inward) {
     return routine.cycle
   }
@@ -38,6 +45,23 @@ pub fn project(recorded: Timeline, direction: Direction) -> Cycle {
     is_usual = is_home == recorded.is_home(day + inward)
     if is_usual { is_home } else { recorded.piece_at(day).cycle.is_home(day) }
   })
+}
+
+// Returns the fitting roster with the most days right, then the shortest, then the nearest the end.
+fn best_roster(calendar: Calendar, nearest_year: Span, direction: Direction) -> Piece? {
+  var rosters = fitting.rosters(calendar, nearest_year)
+  if direction is :later { rosters.reverse() }
+  rosters.min_by(roster => (roster.exceptions.size, roster.cycle.period))
+}
+
+// Whether a longer cycle has come too often to be taken for this roster with leave. One that's
+// short enough to be a roster itself has to be the nearest routine, or it may just be a former
+// roster.
+fn is_outranked(calendar: Calendar, roster: Piece, routine_period: Int?) -> Bool {
+  any period in roster.cycle.period + 1..=max_period {
+    (period > max_roster_days or period == routine_period)
+      and fitting.has_four_turns(calendar, roster.span, period)
+  }
 }
 
 // Whether a piece has both kinds of day, and has really been seen to repeat.

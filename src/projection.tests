@@ -9,7 +9,8 @@ const school_year = [(8, 2), (13, 3), (7, 2), (11, 6)]
 
 // Returns a picture of the days just before or just after a calendar.
 fn projected(picture: Str, direction: Direction, size: Int) -> Text {
-  cycle = project(discovery.compress(calendar_of(picture)), direction)
+  calendar = calendar_of(picture)
+  cycle = project(calendar, discovery.compress(calendar), direction)
   start = if direction is :earlier { -size } else { picture.size }
   List.filled_by(size, at => if cycle.is_home(start + at) { "H" } else { "." }).join("")
 }
@@ -55,11 +56,24 @@ test "school holidays that move a little are projected from the latest year" {
   expect projected(picture, :later, 364) == school(school_year)
 }
 
+const even_terms = [(13, 3), (10, 2), (10, 2), (10, 2)]
+
+// Only two of the second year's nine weeks off were off in the first.
+fn unlike_years() -> Text {
+  school([(11, 2), (11, 2), (10, 2), (9, 5)]) + school(even_terms)
+}
+
 test "one year of even terms doesn't send the holidays drifting through the seasons" {
-  picture =
-    school([(11, 2), (11, 2), (10, 2), (9, 5)]) + school([(13, 3), (10, 2), (10, 2), (10, 2)])
+  picture = each(
+    school([(13, 2), (11, 2), (9, 2), (8, 5)]) + school(even_terms),
+    flipped(unlike_years(), [364, 373, 381, 393, 403, 414, 428]),  // No roster fits this.
+  )
   days = projected(picture, :later, 728)
   expect days[..364] == days[364..] and days.ends_with(school([(10, 2), (10, 2)]))
+}
+
+test "weeks off that mostly differ from year to year are leave, however evenly they're spaced" {
+  expect projected(unlike_years(), each(Direction.all), 728) == weekdays.repeat(104)
 }
 
 test "a swap to the crew whose days match last year's isn't taken for a yearly event" {

@@ -20,7 +20,8 @@ pub fn Roster.new(calendar: Calendar) -> Roster {
   claim discovery.reads_back(result.recorded, calendar) and result.changes.is_empty()
 
   recorded = discovery.compress(calendar)
-  (earlier, later) = (project(recorded, :earlier), project(recorded, :later))
+  earlier = project(calendar, recorded, :earlier)
+  later = project(calendar, recorded, :later)
   Roster { recorded, earlier, later, changes: Map() }
 }
 

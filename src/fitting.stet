@@ -1,0 +1,72 @@
+// Tells a roster from the leave that interrupts it. This reads the days themselves, since the
+// pieces that store them most cheaply often have leave as part of a long cycle.
+import ./bit_rows { Bits }
+import ./calendars { Calendar }
+import ./cycles { Cycle, shortest_pattern }
+import ./discovery
+import ./pieces { Piece }
+import ./spans { Span }
+
+pub const max_roster_days = 56
+const min_leave_days = 7
+const max_leave_spells = 4
+const max_odd_days = 6
+
+// Returns the rosters that fit the weeks, each as a piece whose exceptions are the days that it
+// gets wrong. Those of one length are in the order that they were worked.
+pub fn rosters(calendar: Calendar, weeks: Span) -> List<Piece> {
+  spells = leave_spells(calendar, weeks)
+  var found = List<Piece>()
+
+  // A cycle that can't be shortened to one day has both kinds of day.
+  for period in 2..=max_roster_days {
+    for cycle in worked_cycles(calendar, weeks, period, turns: 2) {
+      roster = discovery.fit(calendar, weeks, cycle)
+      if odd_days(roster, spells) <= max_odd_days { found.push(roster) }
+    }
+  }
+
+  found
+}
+
+// Whether a cycle of this period is worked exactly four times running, and reaches into the weeks.
+pub fn has_four_turns(calendar: Calendar, weeks: Span, period: Int) -> Bool {
+  reach = 4 * period - 1
+  around = calendar.span().overlap(Span { start: weeks.start - reach, end: weeks.end + reach })
+  not worked_cycles(calendar, around, period, turns: 4).is_empty()
+}
+
+// Returns the cycle of each stretch of the span that repeats exactly, for that many turns or more.
+// Several turns of a shorter cycle don't count as a cycle of this period.
+fn worked_cycles(calendar: Calendar, span: Span, period: Int, turns: Int) -> List<Cycle> {
+  var found = List<Cycle>(), repeated_days = 0
+  for day in span.start + period..span.end {
+    is_repeated = calendar.is_home(day) == calendar.is_home(day - period)
+    repeated_days = if is_repeated { repeated_days + 1 } else { 0 }
+    if repeated_days == (turns - 1) * period {
+      start = day + 1 - period
+      pattern = shortest_pattern(Bits.from_words(period, at => calendar.word_at(start + at)))
+      if pattern.size == period { found.push(Cycle(start, pattern)) }
+    }
+  }
+
+  found
+}
+
+// Returns the runs of days at home that are long enough to be leave.
+fn leave_spells(calendar: Calendar, weeks: Span) -> List<Span> {
+  var spells = List<Span>(), start = weeks.start
+  for end in weeks.start..=weeks.end {
+    if end < weeks.end and calendar.is_home(end) { continue }
+    if end - start >= min_leave_days { spells.push(Span { start, end }) }
+    start = end + 1
+  }
+
+  spells
+}
+
+// Counts the days that a roster gets wrong, outside the spells of leave that explain the most.
+fn odd_days(roster: Piece, spells: [Span]) -> Int {
+  explained = spells.map(spell => roster.exception_days(spell).size).sorted()
+  roster.exceptions.size - explained.last_items(max_leave_spells).sum()
+}
