@@ -1,6 +1,8 @@
 // These tests run the real main on a simulated machine.
+import codec
 import server/scenarios {
   CommandResult, check_all_or_nothing, check_concurrent, read_file, read_file_bytes, run_command,
+  write_file,
 }
 import ./samples { flipped, mine, shifts, with_leave, worked, written }
 
@@ -147,6 +149,26 @@ test "a long break that's part of the cycle does come round again" with scenario
       == "long: 480 days from 2026-01-05 to 2027-04-29, in 1 piece with 0 exceptions\n"
     expect printed("free --from 2027-05-01 --days 14 --who long")
       == "2027-07-15 (projected) to 2027-07-28 (projected)\n"
+  })
+}
+
+test "a saved book keeps its projections until the calendar is added again" with scenarios {
+  // This has year_at_the_mine(), as saved by a version that projected it by a 364-day cycle.
+  saved = "81dda362446d696e6585df30f461eaa093eb63eca104430a9e221b241486189340196c016218bd581800c0"
+    + "1f00f803007f00e0ffffff01803f00f00700fe00c01f19ea4f62196c01582e00c01f00f803007f00e0ffff"
+    + "ff01803f00f00700fe00c01f00f803007f00e00f00fcffff3f00f00700fe00c01f0062196c01582e00c01f"
+    + "00f803007f00e0ffffff01803f00f00700fe00c01f00f803007f00e00f00fcffff3f00f00700fe00c01f00"
+    + "601e5b5131"
+  with_book(() => {
+    write_file("book", codec.from_hex(saved) else panic("not hex"))
+    _ = printed("add jo jo.txt")
+    _ = printed("change mine home 2028-01-01")
+    expect printed("days mine") == written(year_at_the_mine(), "2026-01-05")
+    expect printed("nth 1 --from 2027-01-04 --who mine") == "2027-01-18 (projected)\n"
+
+    _ = added("mine", year_at_the_mine())
+    expect printed("days mine") == written(year_at_the_mine(), "2026-01-05")
+    expect printed("nth 1 --from 2027-01-04 --who mine") == "2027-01-11 (projected)\n"
   })
 }
 

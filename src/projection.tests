@@ -131,11 +131,42 @@ fn disturbed_roster(seed: u64) -> Text {
 
 fn backwards(picture: Str) -> Text { picture.bytes.reversed().utf8_lossy() }
 
+// Expects the pattern to start where the calendar ends, and the same with both of them backwards.
+fn expect_next(picture: Str, pattern: Str) {
+  expect projected(picture, :later, 400) == worked(pattern, 400)
+  expect backwards(projected(backwards(picture), :earlier, 400)) == worked(pattern, 400)
+}
+
 test "each end follows the roster that fits it best, if there's no longer cycle" (seed: u64) {
   picture = disturbed_roster(seed)
   turn = plain_rule.best_roster(picture) else return
   if any period in turn.size + 1..=366 { plain_rule.has_four_turns(picture, period) } { return }
 
-  expect projected(picture, :later, 400) == worked(turn, 400)
-  expect backwards(projected(backwards(picture), :earlier, 400)) == worked(turn, 400)
+  expect_next(picture, turn)
+}
+
+test "the roster with the most days right wins, then the shortest, then the nearest" {
+  extra_day_off = mine + flipped(mine, [13])
+  expect_next(extra_day_off.repeat(3) + mine.repeat(4), extra_day_off)
+  expect_next(mine.repeat(6) + extra_day_off.repeat(3), mine)
+  expect_next(flipped(mine, [13]).repeat(3) + mine.repeat(3), mine)
+}
+
+test "a long break is leave after three turns, and part of the cycle after four" {
+  long = shifts.repeat(each(6, 10)) + "H".repeat(16)
+  expect_next(long.repeat(3), shifts)
+  expect_next(long.repeat(4), long)
+}
+
+test "a new nine-day fortnight isn't taken for odd days" {
+  fortnight = weekdays + "....HHH"
+  expect_next(weekdays.repeat(50) + fortnight.repeat(6), fortnight)
+}
+
+test "neither a former roster nor a long cycle of over a year ago brings leave round again" {
+  with_two_spells = with_leave(shifts.repeat(44), [(240, 12), (336, 12)])
+  expect_next(mine.repeat(10) + with_two_spells, shifts)
+
+  long = shifts.repeat(10) + "H".repeat(16)
+  expect_next(long.repeat(4) + shifts.repeat(12) + with_two_spells, shifts)
 }
