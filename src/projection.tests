@@ -164,9 +164,13 @@ test "a new nine-day fortnight isn't taken for odd days" {
 }
 
 test "neither a former roster nor a long cycle of over a year ago brings leave round again" {
-  with_two_spells = with_leave(shifts.repeat(44), [(240, 12), (336, 12)])
-  expect_next(mine.repeat(10) + with_two_spells, shifts)
-
   long = shifts.repeat(10) + "H".repeat(16)
-  expect_next(long.repeat(4) + shifts.repeat(12) + with_two_spells, shifts)
+  former = each(mine.repeat(10), long.repeat(4) + shifts.repeat(12))
+  spells = [(144, 12), (240, 12), (336, 12)]
+  expect_next(former + with_leave(shifts.repeat(44), spells.last_items(each(2, 3))), shifts)
+}
+
+test "the longest cycle that's discovered outranks a roster too" {
+  long = with_leave("...HHH".repeat(61), [(30, 15), (132, 21), (204, 15), (300, 27)])
+  expect_next(long.repeat(4), long)
 }
