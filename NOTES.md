@@ -1,31 +1,38 @@
 # Notes
 
 ## Open questions
-- The spec gives no format for a calendar. Since it speaks of bit patterns, a day is either `home`
-  or `away`, and any other word, such as `night`, is refused. Should kinds of shift be kept?
-- Is a "free week" any seven days in a row, or Monday to Sunday? It's taken as any seven.
-- Is a day beyond the calendar still projected once it has a one-time change? It's marked as both.
-- Should a one-time change outlive a new import of that person's calendar? It does, since it
-  "always overrides".
+- Is a "longer cycle" longer than 56 days, or than the fitting roster? One of over 56 days always
+  outranks the roster. A shorter one does only if it's longer than the roster and has the period of
+  the nearest routine. So a new nine-day fortnight is kept, and a former roster has no say.
+- Should a school whose holidays mostly fall in other weeks than last year's lose them? It does if a
+  roster fits, since that roster then predicts last year better than this year does.
+- Is leave that's cut by the edge of the 52 weeks still a spell? Only its days within them are
+  looked at, so fewer than seven are taken as odd days.
 
 ## Rules that must always hold
-1. Every day that I entered reads back exactly as I entered it.
+1. Every day that I entered, leave included, reads back exactly as I entered it.
 2. A one-time change always wins over the cycle, and touches no other day and nobody else.
 3. A day beyond the calendar that I supplied is marked as projected wherever an answer has it.
 4. We're never told that we're together on a day when one of us is away, and no shared day is
    missed: each answer is the one that we'd get by going through the calendars day by day.
 5. A crash, a bad calendar or two commands at once never lose what was saved, and a damaged file is
    refused and never answered from.
+6. Where my roster fits and isn't outranked, past leave neither shifts my projected days nor comes
+   round again.
 
 ## Other rules
 - Cycles of up to 366 days are discovered. Days with no pattern are kept as plain bits.
-- Each end of a calendar is projected by the nearest routine that reaches into that end's 52 weeks.
-  A routine is a piece with both kinds of day, which repeats at least twice and lasts four weeks (or
-  the whole calendar). So leave at the end isn't projected, unless it has lasted a year.
-- With no routine, those 52 weeks repeat, or the whole calendar if it's shorter.
+- A spell of leave is a whole run of days at home, including the rostered ones. If there are more
+  than four, those with the fewest days wrong count toward the six other days.
+- Of two fitting rosters with the same length and days right, the one worked nearer that end wins.
+- An end's routine is its fitting roster. If none fits, or it's outranked, the routine is the
+  nearest piece that reaches into that end's 52 weeks, has both kinds of day, repeats at least twice
+  and lasts four weeks (or the whole calendar). So leave at the end isn't projected, unless it has
+  lasted a year.
+- The routine is projected. With none, those 52 weeks repeat, or the whole calendar if it's shorter.
 - They also repeat for a school: a calendar of two years or more, whose routine has four like weeks
   that the year beside them has too, and whose end year predicts that year better than its routine
-  does. An exception then repeats only if both years had it. With under two years of school, the
-  holidays may not be projected.
+  does. An exception then repeats only if both years had it.
+- A changed day beyond the calendar is marked as both projected and changed.
 - A day of a shared answer is projected if it's outside the calendar of anyone who was asked about.
 - Undoing a day that has no change does nothing, and succeeds.

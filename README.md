@@ -33,8 +33,36 @@ with none left out.
     2027-01-04,away
     2027-01-05 away away home   # the 5th, 6th and 7th
 
-Days before or after a calendar follow its nearest routine, and are marked `(projected)`. Supply at
-least two turns of a roster, or two years of school, for that to be a good guess.
+## Projected days
+Days before or after a calendar are marked `(projected)`. Each end is judged by its own 52 weeks, or
+by the whole calendar if that's shorter. A roster fits those weeks if:
+- it has 56 days at most, of both kinds;
+- it's worked there exactly, twice running, starting anywhere in its turn;
+- they keep in step with it, apart from at most four spells of leave (seven or more days at home in
+  a row) and six other days.
+
+A fitting roster is projected in step, without the leave or the odd days. If several fit, it's the
+one with the most days right, and then the shortest. Two things outrank it:
+- **A longer cycle,** of up to 366 days, that's worked exactly four times running and reaches into
+  those weeks. That end is then projected as if no roster fitted. A cycle of 56 days or fewer only
+  counts if it's still the routine at that end.
+- **A school year.** With two years or more, the end year repeats if it shares a term with the year
+  beside it, and is a better guide to that year than the roster is.
+
+Where no roster fits, and it isn't a school's calendar, the nearest repeating stretch is projected,
+or else the 52 weeks themselves.
+
+**The rule's limit.** A calendar can't always tell leave from a long cycle.
+- A cycle of over 56 days that looks like a short roster with leave loses its long break, until the
+  calendar has four exact turns of it. Leave that's taken in the same place four turns running may
+  be projected as part of a cycle.
+- School holidays can be taken for leave, and left out, with under two years of calendar or if they
+  mostly fall in different weeks in the two years.
+- With more than four spells of leave and six other days, or a change of crew or roster within the
+  52 weeks, no roster may fit. Leave can then still shift the projection, or come round again.
+
+`cycles` shows what's projected, and `change` corrects it. Projections are chosen by `add`, so a
+saved book keeps its own until the calendar is added again.
 
 ## Commands
 | `roster BOOK …` | What it does |
@@ -54,8 +82,10 @@ if a search finds nothing up to 9999-12-31, and 2 for an error.
 
 ## How it works
 `add` matches windows of the calendar against themselves, 64 days at a time, to propose cycles
-(src/candidates.stet), and picks the cheapest way to cover it with them (src/discovery.stet). A
-question ANDs the people's patterns over one common period for each stretch (src/cycles.stet), and
+(src/candidates.stet), and picks the cheapest way to cover it with them (src/discovery.stet). It
+finds the roster to project in the days themselves (src/fitting.stet).
+
+A question ANDs the people's patterns over one common period for each stretch (src/cycles.stet), and
 is answered from running counts (src/timelines.stet) or by skipping whole periods (src/runs.stet).
 
 Six years are added in under 10 ms, and a search from there to the year 9999 takes about 1 ms. A
@@ -79,5 +109,6 @@ nothing is saved. **Checked on every read of a book:** its checksum and its runn
 - `count`, `nth` and `free`, including their use of one-time changes, against a day-by-day model on
   generated calendars and on ten thousand years.
 - Parsing a calendar, saving and loading a book, and refusing a damaged one.
-- Which cycles are discovered and projected.
+- Which cycles are discovered and projected. The choice of a fitting roster is compared with a slow
+  model of the rule, and rosters are tried with leave drawn at random.
 - That a crash or two commands at once lose nothing, in simulation.
