@@ -5,15 +5,36 @@ pub type Width = Int where 0 <= it <= 64
 // Bit 0 is the lowest of the first word. The bits past `size` are zeros, and include a spare word,
 // so that a read never has to ask whether it crosses the end.
 pub type Bits { words: List<u64>, pub readonly size: Size } where words.size == size / 64 + 2
+  claim every at in @size..64 * @words.size { not bit_of(@words, at) }
 
-pub fn Bits.new() -> Bits { Bits { words: [0, 0], size: 0 } }
+// What a row means. It's false outside the row.
+pub spec fn Bits.bit(self, at: Int) -> Bool { at < @size and bit_of(@words, at) }
+
+spec fn bit_of(words: [u64], at: Int) -> Bool {
+  0 <= at < 64 * words.size and has_bit(words[at / 64], at % 64)
+}
+
+pub fn Bits.new() -> Bits {
+  claim result.size == 0
+
+  Bits { words: [0, 0], size: 0 }
+}
 
 // Builds a row from `word_at`, which returns the 64 bits that start at a position.
 pub fn Bits.from_words(size: Size, word_at: fn(Int) -> u64) -> Bits {
   claim result.size == size
+  claim every at in 0..size { result.bit(at) == has_bit(word_at(at - at % 64), at % 64) }
 
   var words = List.filled(size / 64 + 2, u64(0))
-  for at in 0..size by 64 { words[at / 64] = low_bits(word_at(at), min(size - at, 64)) }
+  for at in 0..size by 64 {
+    invariant words.size == size / 64 + 2
+    invariant every i in 0..64 * words.size {
+      bit_of(words, i) == (i < min(at, size) and has_bit(word_at(i - i % 64), i % 64))
+    }
+
+    words[at / 64] = low_bits(word_at(at), min(size - at, 64))
+  }
+
   Bits { words, size }
 }
 
@@ -23,10 +44,20 @@ pub fn Bits.filled_by(size: Size, is_set: fn(Int) -> Bool) -> Bits {
   bits
 }
 
-pub fn Bits.push(edit self, is_set: Bool) { @push_word(u64(Int(is_set)), 1) }
+pub fn Bits.push(edit self, is_set: Bool) {
+  claim @size == old @size + 1 and @bit(old @size) == is_set
+  claim every at in 0..old @size { @bit(at) == (old self).bit(at) }
+
+  @push_word(u64(Int(is_set)), 1)
+}
 
 // Appends the lowest `width` bits of the word.
 pub fn Bits.push_word(edit self, word: u64, width: Width) {
+  claim @size == old @size + width
+  claim every at in 0..@size {
+    @bit(at) == if at < old @size { (old self).bit(at) } else { has_bit(word, at - old @size) }
+  }
+
   added = low_bits(word, width)
   index = @size / 64
   shift = @size % 64
@@ -38,6 +69,7 @@ pub fn Bits.push_word(edit self, word: u64, width: Width) {
 
 pub fn Bits.has(self, at: Int) -> Bool {
   require 0 <= at < @size
+  claim result == @bit(at)
 
   (@words[at / 64] >> (at % 64)) & 1 == 1
 }
@@ -45,6 +77,7 @@ pub fn Bits.has(self, at: Int) -> Bool {
 // Returns the 64 bits that start at `at`, with zeros for those past the end.
 pub inline fn Bits.word_at(self, at: Int) -> u64 {
   require 0 <= at <= @size
+  claim every i in 0..64 { has_bit(result, i) == @bit(at + i) }
 
   straddle(@words[at / 64], @words[at / 64 + 1], at % 64)
 }
