@@ -8,7 +8,13 @@ pub type Bits { words: List<u64>, pub readonly size: Size } where words.size == 
   claim every at in @size..64 * @words.size { not bit_of(@words, at) }
 
 // What a row means. It's false outside the row.
-pub spec fn Bits.bit(self, at: Int) -> Bool { at < @size and bit_of(@words, at) }
+pub spec fn Bits.bit(self, at: Int) -> Bool {
+  opaque
+
+  claim if result { 0 <= at < @size }
+
+  at < @size and bit_of(@words, at)
+}
 
 spec fn bit_of(words: [u64], at: Int) -> Bool {
   0 <= at < 64 * words.size and has_bit(words[at / 64], at % 64)

@@ -1,18 +1,36 @@
 // A bit pattern that repeats forever in both directions. No question about it costs more than a few
 // periods' work, however long the span.
+import time { DayNumber }
 import ./bit_rows { Bits, low_bits }
-import ./spans { Span }
+import ./periods { wrapped, wraps_early }
+import ./spans { Span, all_dates }
 
 pub type Cycle {
-  anchor: Int,  // A day on which the pattern starts.
+  anchor: DayNumber,  // A day on which the pattern starts.
   pub readonly period: Size,
   bits: Bits,  // The pattern and at least 64 more days, so that a word never has to wrap.
   home_before_word: List<Int>,  // A running count for each word of the pattern.
   home_per_period: Int,
 } where period > 0
+  claim @bits.size >= @period + 64 and repeats(@bits, @period)
 
-pub fn Cycle.new(anchor: Int, take pattern: Bits) -> Cycle {
+// What a cycle means.
+pub spec fn Cycle.home_on(self, day: Int) -> Bool {
+  opaque
+
+  @bits.bit(wrapped(day - @anchor, @period))
+}
+
+spec fn repeats(bits: Bits, period: Int) -> Bool {
+  period > 0 and every at in 0..bits.size { bits.bit(at) == bits.bit(wrapped(at, period)) }
+}
+
+pub fn Cycle.new(anchor: DayNumber, take pattern: Bits) -> Cycle {
   require pattern.size > 0
+  claim result.period == pattern.size
+  claim every day: Int {
+    result.home_on(day) == pattern.bit(wrapped(day - anchor, pattern.size))
+  }
 
   period = pattern.size
   var home_before_word = List<Int>(), home_per_period = 0
@@ -22,20 +40,58 @@ pub fn Cycle.new(anchor: Int, take pattern: Bits) -> Cycle {
   }
 
   // A short pattern doubles each time, so every push starts at a multiple of the period.
-  while pattern.size < period + 64 { pattern.push_word(pattern.word_at(0), min(pattern.size, 64)) }
+  while pattern.size < period + 64 {
+    invariant pattern.size >= period
+    invariant every at in 0..pattern.size {
+      pattern.bit(at) == (old pattern).bit(wrapped(at, period))
+    }
+
+    invariant pattern.size >= period + 64 or wrapped(pattern.size, period) == 0
+
+    prove every step in 0..65 {
+      wrapped(pattern.size + step, period) == wrapped(step, period)
+    } by {
+      wraps_early(pattern.size, step, period)
+    }
+
+    pattern.push_word(pattern.word_at(0), min(pattern.size, 64))
+  }
 
   Cycle { anchor, period, bits: pattern, home_before_word, home_per_period }
 }
 
-fn Cycle.phase(self, day: Int) -> Int { (day - @anchor).floor_mod(@period) }
+fn Cycle.phase(self, day: Int) -> Int {
+  claim result == wrapped(day - @anchor, @period)
 
-pub fn Cycle.is_home(self, day: Int) -> Bool { @bits.has(@phase(day)) }
+  proof periods.splits_once(
+    day - @anchor,
+    @period,
+    (day - @anchor).floor_div(@period),
+    (day - @anchor).floor_mod(@period),
+  )
+  (day - @anchor).floor_mod(@period)
+}
+
+pub fn Cycle.is_home(self, day: Int) -> Bool {
+  claim result == @home_on(day)
+
+  @bits.has(@phase(day))
+}
 
 // Returns the 64 days from `day` on.
-pub fn Cycle.word_at(self, day: Int) -> u64 { @bits.word_at(@phase(day)) }
+pub fn Cycle.word_at(self, day: Int) -> u64 {
+  claim every at in 0..64 { has_bit(result, at) == @home_on(day + at) } by {
+    wraps_early(day - @anchor, at, @period)
+  }
+
+  @bits.word_at(@phase(day))
+}
 
 // Returns one period, from `day` on.
-pub fn Cycle.pattern_from(self, day: Int) -> Bits {
+pub fn Cycle.pattern_from(self, day: DayNumber) -> Bits {
+  claim result.size == @period
+  claim every at in 0..@period { result.bit(at) == @home_on(day + at) }
+
   Bits.from_words(@period, at => @word_at(day + at))
 }
 
@@ -53,11 +109,24 @@ fn Cycle.home_before(self, day: Int) -> Int {
 
 // Returns the span's first day at home, or its first day away.
 pub fn Cycle.find(self, is_home: Bool, span: Span) -> Int? {
+  claim if result is some(found) { span.has(found) and @home_on(found) == is_home }
+  claim every day in span.start..(result else span.end) { @home_on(day) != is_home }
+
   end = min(span.end, span.start + @period)
   for day in span.start..end by 64 {
+    invariant every earlier in span.start..min(day, end) { @home_on(earlier) != is_home }
+
     word = @word_at(day)
     matches = low_bits(if is_home { word } else { ~word }, min(end - day, 64))
+    prove every other in day..min(day + 64, end) {
+      has_bit(matches, other - day) == (@home_on(other) == is_home)
+    }
+
     if matches != 0 { return day + matches.trailing_zeros() }
+  }
+
+  prove every day in span.start..span.end { @home_on(day) != is_home } by {
+    same_in_first_turn(self, span.start, day)
   }
 
   none
@@ -66,11 +135,28 @@ pub fn Cycle.find(self, is_home: Bool, span: Span) -> Int? {
 // Returns a cycle that, within the span, is at home when both of these are. Its period is their
 // least common multiple, or the span's size if they don't come back into step that soon.
 pub fn Cycle.shared_with(self, other: Cycle, span: Span) -> Cycle {
-  require not span.is_empty()
+  require not span.is_empty() and all_dates.has(span.start)
+  claim every day in span.start..span.end {
+    result.home_on(day) == (@home_on(day) and other.home_on(day))
+  }
 
   period = min(@period / @period.gcd(other.period) * other.period, span.size())
   pattern =
     Bits.from_words(period, at => @word_at(span.start + at) & other.word_at(span.start + at))
+  prove every at in 0..period {
+    pattern.bit(at) == (@home_on(span.start + at) and other.home_on(span.start + at))
+  }
+
+  proof common_multiple(@period, other.period, @period.gcd(other.period))
+  prove every day in span.start..span.end {
+    pattern.bit(wrapped(day - span.start, period)) == (@home_on(day) and other.home_on(day))
+  } by {
+    if period < span.size() {
+      same_in_first_turns(self, span.start, day, other.period / @period.gcd(other.period), period)
+      same_in_first_turns(other, span.start, day, @period / @period.gcd(other.period), period)
+    }
+  }
+
   Cycle(span.start, pattern)
 }
 
@@ -83,4 +169,34 @@ pub fn shortest_pattern(take pattern: Bits) -> Bits {
   }
 
   pattern
+}
+
+pub proof fn same_after_turns(cycle: Cycle, day: Int, whole: Int) {
+  claim cycle.home_on(day + whole * cycle.period) == cycle.home_on(day)
+
+  periods.whole_periods_vanish(day - cycle.anchor, cycle.period, whole)
+}
+
+// Any day is like one in the period that begins at `start`.
+pub proof fn same_in_first_turn(cycle: Cycle, start: Int, day: Int) {
+  claim cycle.home_on(day) == cycle.home_on(start + wrapped(day - start, cycle.period))
+
+  same_in_first_turns(cycle, start, day, 1, cycle.period)
+}
+
+// The same goes for several periods that are taken as one.
+proof fn same_in_first_turns(cycle: Cycle, start: Int, day: Int, count: Int, size: Int) {
+  require size > 0, size == count * cycle.period
+  claim cycle.home_on(day) == cycle.home_on(start + wrapped(day - start, size))
+
+  same_after_turns(
+    cycle,
+    start + wrapped(day - start, size),
+    periods.turns(day - start, size) * count,
+  )
+}
+
+proof fn common_multiple(a: Int, b: Int, divisor: Int) {
+  require a > 0, b > 0, divisor > 0, a % divisor == 0, b % divisor == 0
+  claim a / divisor * b == b / divisor * a
 }
