@@ -1,4 +1,5 @@
 // A row of bits that can be read and written 64 at a time, at any position.
+import ./counting { tally }
 
 pub type Width = Int where 0 <= it <= 64
 
@@ -88,6 +89,21 @@ pub inline fn Bits.word_at(self, at: Int) -> u64 {
   straddle(@words[at / 64], @words[at / 64 + 1], at % 64)
 }
 
+// How many of the first `end` bits are set.
+pub spec fn Bits.ones_before(self, end: Int) -> Int { tally(0, end, at => @bit(at)) }
+
+// Counts the set bits among the `width` that start at `at`.
+pub inline fn Bits.count(self, at: Int, width: Width) -> Int {
+  require 0 <= at <= @size
+  claim result == @ones_before(at + width) - @ones_before(at)
+
+  word = @word_at(at)
+  proof counts_low_bits(word, width)
+  proof counting.agrees(0, width, at, i => has_bit(word, i), i => @bit(i))
+  proof counting.splits(0, at, at + width, i => @bit(i))
+  low_bits(word, width).count_ones()
+}
+
 // Counts the bits that differ from the one `shift` places later.
 pub fn Bits.differences_at_shift(self, shift: Size) -> Int {
   require shift <= @size
@@ -122,4 +138,22 @@ pub inline fn low_bits(word: u64, width: Width) -> u64 {
   } by bits
 
   if width == 64 { word } else { word & ((u64(1) << width) - 1) }
+}
+
+proof fn counts_low_bits(word: u64, width: Width) {
+  decreases width
+  claim low_bits(word, width).count_ones() == tally(0, width, at => has_bit(word, at))
+
+  if width > 0 {
+    counts_low_bits(word, width - 1)
+    counts_one_more_bit(word, width)
+  }
+}
+
+proof fn counts_one_more_bit(word: u64, width: Width) {
+  require width > 0
+  claim low_bits(word, width).count_ones()
+      == low_bits(word, width - 1).count_ones() + Int((word >> (width - 1)) & 1) by {
+    cases width
+  }
 }

@@ -2,7 +2,8 @@
 // periods' work, however long the span.
 import time { DayNumber }
 import ./bit_rows { Bits, low_bits }
-import ./periods { wrapped, wraps_early }
+import ./counting { tally }
+import ./periods { turns, wrapped, wraps_early }
 import ./spans { Span, all_dates }
 
 pub type Cycle {
@@ -13,12 +14,22 @@ pub type Cycle {
   home_per_period: Int,
 } where period > 0
   claim @bits.size >= @period + 64 and repeats(@bits, @period)
+  claim 64 * @home_before_word.size >= @period and counts_words(@home_before_word, @bits)
+  claim @home_per_period == @bits.ones_before(@period)
 
 // What a cycle means.
 pub spec fn Cycle.home_on(self, day: Int) -> Bool {
   opaque
 
   @bits.bit(wrapped(day - @anchor, @period))
+}
+
+pub spec fn Cycle.days_home(self, start: Int, end: Int) -> Int {
+  tally(start, end, day => @home_on(day))
+}
+
+spec fn counts_words(counts: [Int], bits: Bits) -> Bool {
+  every at, count in counts { count == bits.ones_before(64 * at) }
 }
 
 spec fn repeats(bits: Bits, period: Int) -> Bool {
@@ -35,8 +46,11 @@ pub fn Cycle.new(anchor: DayNumber, take pattern: Bits) -> Cycle {
   period = pattern.size
   var home_before_word = List<Int>(), home_per_period = 0
   for at in 0..period by 64 {
+    invariant at == 64 * home_before_word.size and counts_words(home_before_word, pattern)
+    invariant home_per_period == pattern.ones_before(min(at, period))
+
     home_before_word.push(home_per_period)
-    home_per_period += pattern.word_at(at).count_ones()
+    home_per_period += pattern.count(at, min(period - at, 64))
   }
 
   // A short pattern doubles each time, so every push starts at a multiple of the period.
@@ -55,6 +69,10 @@ pub fn Cycle.new(anchor: DayNumber, take pattern: Bits) -> Cycle {
     }
 
     pattern.push_word(pattern.word_at(0), min(pattern.size, 64))
+  }
+
+  prove every end in 0..=period { pattern.ones_before(end) == (old pattern).ones_before(end) } by {
+    counting.agrees(0, end, 0, at => pattern.bit(at), at => (old pattern).bit(at))
   }
 
   Cycle { anchor, period, bits: pattern, home_before_word, home_per_period }
@@ -98,12 +116,20 @@ pub fn Cycle.pattern_from(self, day: DayNumber) -> Bits {
 pub fn Cycle.is_constant(self) -> Bool { @home_per_period == 0 or @home_per_period == @period }
 
 // Counts the days at home.
-pub fn Cycle.count(self, span: Span) -> Int { @home_before(span.end) - @home_before(span.start) }
+pub fn Cycle.count(self, span: Span) -> Int {
+  claim result == @days_home(span.start, span.end)
+
+  proof running_count_counts(self, span.start, span.end)
+  @home_before(span.end) - @home_before(span.start)
+}
 
 // Counts from the anchor, and so is negative for an earlier day.
 fn Cycle.home_before(self, day: Int) -> Int {
+  claim result == @running_count(day)
+
   phase = @phase(day)
-  in_word = low_bits(@bits.word_at(phase - phase % 64), phase % 64).count_ones()
+  in_word = @bits.count(phase - phase % 64, phase % 64)
+  proof periods.splits_once(day - @anchor, @period, (day - @anchor).floor_div(@period), phase)
   (day - @anchor).floor_div(@period) * @home_per_period + @home_before_word[phase / 64] + in_word
 }
 
@@ -189,14 +215,41 @@ proof fn same_in_first_turns(cycle: Cycle, start: Int, day: Int, count: Int, siz
   require size > 0, size == count * cycle.period
   claim cycle.home_on(day) == cycle.home_on(start + wrapped(day - start, size))
 
-  same_after_turns(
-    cycle,
-    start + wrapped(day - start, size),
-    periods.turns(day - start, size) * count,
-  )
+  same_after_turns(cycle, start + wrapped(day - start, size), turns(day - start, size) * count)
 }
 
 proof fn common_multiple(a: Int, b: Int, divisor: Int) {
   require a > 0, b > 0, divisor > 0, a % divisor == 0, b % divisor == 0
   claim a / divisor * b == b / divisor * a
+}
+
+spec fn Cycle.running_count(self, day: Int) -> Int {
+  opaque
+
+  turns(day - @anchor, @period) * @home_per_period
+    + @bits.ones_before(wrapped(day - @anchor, @period))
+}
+
+proof fn running_count_counts(cycle: Cycle, start: Int, end: Int) {
+  require start <= end
+  decreases end - start
+  claim cycle.running_count(end) - cycle.running_count(start) == cycle.days_home(start, end)
+
+  if start < end {
+    running_count_counts(cycle, start, end - 1)
+    running_count_steps(cycle, end - 1)
+  }
+}
+
+proof fn running_count_steps(cycle: Cycle, day: Int) {
+  claim cycle.running_count(day + 1) == cycle.running_count(day) + Int(cycle.home_on(day))
+
+  whole = turns(day - cycle.anchor, cycle.period)
+  phase = wrapped(day - cycle.anchor, cycle.period)
+  prove cycle.bits.ones_before(phase + 1) == cycle.bits.ones_before(phase) + Int(cycle.home_on(day))
+  if phase + 1 < cycle.period {
+    periods.splits_once(day + 1 - cycle.anchor, cycle.period, whole, phase + 1)
+  } else {
+    periods.splits_once(day + 1 - cycle.anchor, cycle.period, whole + 1, 0)
+  }
 }

@@ -1,0 +1,26 @@
+// Counting day by day, which is what every count in the program is proved equal to.
+
+// How many numbers from `start` up to `end` pass the test.
+pub spec fn tally(start: Int, end: Int, passes: fn(Int) -> Bool) -> Int {
+  decreases end - start
+  claim 0 <= result <= max(end - start, 0)
+
+  if end <= start { 0 } else { tally(start, end - 1, passes) + Int(passes(end - 1)) }
+}
+
+pub proof fn splits(start: Int, middle: Int, end: Int, passes: fn(Int) -> Bool) {
+  require start <= middle <= end
+  decreases end - middle
+  claim tally(start, end, passes) == tally(start, middle, passes) + tally(middle, end, passes)
+
+  if middle < end { splits(start, middle, end - 1, passes) }
+}
+
+// Two tests that agree, `shift` places apart, give the same count.
+pub proof fn agrees(start: Int, end: Int, shift: Int, near: fn(Int) -> Bool, far: fn(Int) -> Bool) {
+  require every at in start..end { near(at) == far(at + shift) }
+  decreases end - start
+  claim tally(start, end, near) == tally(start + shift, end + shift, far)
+
+  if start < end { agrees(start, end - 1, shift, near, far) }
+}
