@@ -93,6 +93,23 @@ pub fn Piece.home_before(self, day: Int) -> Int {
   @cycle.count(Span { start: @span.start, end: day }) + @gain_of_first(@exceptions_before(day))
 }
 
+// Returns the piece's nth day at home, by a binary search on the running count.
+pub fn Piece.nth(self, n: Int) -> Int {
+  proved require 1 <= n <= @days_home(@span.start, @span.end)
+  claim @span.has(result) and @home_on(result) and @days_home(@span.start, result) == n - 1
+
+  var low = @span.start, high = @span.end
+  while high - low > 1 {
+    invariant @span.start <= low < high <= @span.end
+    invariant @days_home(@span.start, low) < n <= @days_home(@span.start, high)
+
+    middle = low + (high - low) / 2
+    if @home_before(middle) < n { low = middle } else { high = middle }
+  }
+
+  low
+}
+
 pub fn Piece.exception_days(self, span: Span) -> List<Int> {
   claim every day in result { span.has(day) }
   claim every day in span.start..span.end { result.has(day) == @is_exception(day) }
