@@ -1,5 +1,6 @@
 // Finds unbroken runs of days at home, such as a free week.
 import ./cycles { Cycle }
+import ./periods
 import ./pieces { Piece }
 import ./spans { Span }
 import ./timelines { Timeline }
@@ -7,16 +8,38 @@ import ./timelines { Timeline }
 // Returns the first `size` days in a row that are all at home.
 pub fn find_first(timeline: Timeline, size: Int) -> Span? {
   require size >= 1
+  claim if result is some(run) {
+    run.end == run.start + size and is_free(timeline, run.start, size)
+  }
+
+  claim none_before(timeline, size, result?.start else timeline.span().end)
 
   var search = Search { size, start: timeline.span().start }
-  for piece in timeline.pieces {
-    search.cross_piece(piece)
+  for at, piece in timeline.pieces {
+    spec reached = timelines.end_of(timeline.pieces[..at], timeline.span().start)
+
+    invariant search.size == size
+      and search.has_crossed(timeline, reached)
+      and reached - search.start < size
+
+    proof timelines.piece_decides(timeline.pieces, at)
+    search.cross_piece(piece, proof_only(timeline))
     if search.fits_before(piece.span.end) {
       return Span { start: search.start, end: search.start + size }
     }
   }
 
+  proof ends_at_day_away(search, timeline, timeline.span().end)
   none
+}
+
+pub spec fn is_free(timeline: Timeline, start: Int, size: Int) -> Bool {
+  every day in start..start + size { timeline.home_on(day) }
+}
+
+// Whether no run of this size starts before `end`.
+pub spec fn none_before(timeline: Timeline, size: Int, end: Int) -> Bool {
+  every start in timeline.span().start..end { not is_free(timeline, start, size) }
 }
 
 // `start` is the day after the latest day away. It stops moving once the run there is long enough.
@@ -24,27 +47,109 @@ type Search { size: Int, start: Int }
 
 fn Search.fits_before(self, day: Int) -> Bool { day - @start >= @size }
 
-fn Search.cross_piece(edit self, piece: Piece) {
+// Whether the search has missed no run, and its own run is unbroken as far as `end`.
+spec fn Search.has_crossed(self, timeline: Timeline, end: Int) -> Bool {
+  @size >= 1
+    and timeline.span().start <= @start <= end
+    and none_before(timeline, @size, @start)
+    and every day in @start..min(end, @start + @size) { timeline.home_on(day) }
+}
+
+spec fn follows(timeline: Timeline, cycle: Cycle, start: Int, end: Int) -> Bool {
+  timeline.span().start <= start
+    and every day in start..end { timeline.home_on(day) == cycle.home_on(day) }
+}
+
+fn Search.cross_piece(edit self, piece: Piece, timeline: ProofOnly<Timeline>) {
+  proved require @has_crossed(timeline, piece.span.start)
+  proved require every day in piece.span.start..piece.span.end {
+    timeline.home_on(day) == piece.home_on(day)
+  }
+
+  claim @size == old @size and @has_crossed(timeline, piece.span.end)
+
   var start = piece.span.start
-  for exception in piece.exceptions {
-    @cross_cycle(piece.cycle, Span { start, end: exception.day })
+  for at, exception in piece.exceptions {
+    invariant start == if at == 0 { piece.span.start } else { piece.exceptions[at - 1].day + 1 }
+    invariant @size == old @size and @has_crossed(timeline, start)
+
+    prove every day in start..exception.day { not piece.is_exception(day) }
+    @cross_cycle(piece.cycle, Span { start, end: exception.day }, timeline)
     if @fits_before(exception.day) { return }
     start = exception.day + 1
+    prove timeline.home_on(exception.day) != piece.cycle.home_on(exception.day)
+    proof if piece.cycle.home_on(exception.day) { ends_at_day_away(self, timeline, exception.day) }
     if piece.cycle.is_home(exception.day) { @start = start }
   }
 
-  @cross_cycle(piece.cycle, Span { start, end: piece.span.end })
+  prove every day in start..piece.span.end { not piece.is_exception(day) }
+  @cross_cycle(piece.cycle, Span { start, end: piece.span.end }, timeline)
 }
 
 // Crosses a span that has no exceptions, and looks at no more than about three periods of it.
-fn Search.cross_cycle(edit self, cycle: Cycle, span: Span) {
+fn Search.cross_cycle(edit self, cycle: Cycle, span: Span, timeline: ProofOnly<Timeline>) {
+  proved require @has_crossed(timeline, span.start)
+    and follows(timeline, cycle, span.start, span.end)
+  claim @size == old @size and @has_crossed(timeline, span.end)
+
   var away = cycle.find(false, span) else return
   while not @fits_before(away) {
+    invariant @size == old @size and @has_crossed(timeline, away)
+    invariant span.has(away) and not cycle.home_on(away)
+
+    proof ends_at_day_away(self, timeline, away)
+
     // By the second period every run of the cycle has proved too short. Only the span's last run
     // could still do, by carrying on past the end.
-    if away >= span.start + cycle.period { away += (span.end - 1 - away).round_down(cycle.period) }
+    if away >= span.start + cycle.period {
+      skipped = (span.end - 1 - away).round_down(cycle.period)
+      proof skipping_misses_nothing(timeline, cycle, @size, away, skipped)
+      away += skipped
+    }
 
     @start = cycle.find(true, Span { start: away, end: span.end }) else span.end
+    prove every day in away..@start { not is_free(timeline, day, @size) } by {
+      prove not timeline.home_on(day)
+    }
+
     away = cycle.find(false, Span { start: @start, end: span.end }) else return
+  }
+}
+
+// A day away cuts short each run that has started and isn't yet long enough.
+proof fn ends_at_day_away(search: Search, timeline: Timeline, away: Int) {
+  require search.has_crossed(timeline, away),
+    away - search.start < search.size,
+    not timeline.home_on(away)
+  claim none_before(timeline, search.size, away + 1)
+}
+
+// A run that started in the skipped periods would also have started in the period before them.
+proof fn skipping_misses_nothing(
+  timeline: Timeline,
+  cycle: Cycle,
+  size: Int,
+  away: Int,
+  skipped: Int,
+) {
+  require size >= 1, skipped >= 0, skipped % cycle.period == 0
+  require follows(timeline, cycle, away - cycle.period, away + skipped + 1)
+  require none_before(timeline, size, away + 1), not cycle.home_on(away)
+  claim none_before(timeline, size, away + skipped + 1) and not cycle.home_on(away + skipped)
+
+  cycles.same_after_turns(cycle, away, skipped / cycle.period)
+  prove not timeline.home_on(away + skipped)
+  prove every start in away + 1..away + skipped + 1 { not is_free(timeline, start, size) } by {
+    if start + size <= away + skipped {
+      whole = periods.turns(start - away - 1, cycle.period) + 1
+      earlier = start - whole * cycle.period
+      prove away - cycle.period < earlier <= away
+      prove every day in earlier..earlier + size { timeline.home_on(day) } by {
+        cycles.same_after_turns(cycle, day, whole)
+        prove timeline.home_on(day + whole * cycle.period)
+      }
+
+      prove is_free(timeline, earlier, size)
+    }
   }
 }

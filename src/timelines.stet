@@ -13,7 +13,11 @@ pub type Timeline {
     and every at, piece in @pieces { @totals[at + 1] == days_through(@pieces, piece.span.end) }
 
 // What a timeline means. It's false outside the timeline.
-pub spec fn Timeline.home_on(self, day: Int) -> Bool { home_in(@pieces, day) }
+pub spec fn Timeline.home_on(self, day: Int) -> Bool {
+  claim if result { @span().start <= day < @span().end }
+
+  home_in(@pieces, day)
+}
 
 pub spec fn Timeline.days_home(self, start: Int, end: Int) -> Int {
   tally(start, end, day => home_in(@pieces, day))
@@ -22,7 +26,9 @@ pub spec fn Timeline.days_home(self, start: Int, end: Int) -> Int {
 pub spec fn home_in(pieces: [Piece], day: Int) -> Bool {
   opaque
 
-  any piece in pieces { piece.span.has(day) and piece.home_on(day) }
+  any piece in pieces {
+    piece.span.start <= day < piece.span.end and piece.home_on(day)
+  }
 }
 
 spec fn days_through(pieces: [Piece], end: Int) -> Int {
