@@ -16,6 +16,17 @@ pub data Roster {
   changes: Map<Int, Bool>,  // Whether they're at home, on each day that has been changed.
 }
 
+// What a roster means: the day's change, or else its record, or else the projection on its side.
+pub spec fn Roster.home_on(self, day: Int) -> Bool {
+  @changes.get(day) else @home_unchanged_on(day)
+}
+
+pub spec fn Roster.home_unchanged_on(self, day: Int) -> Bool {
+  if day < @recorded.span().start { return @earlier.home_on(day) }
+  if day >= @recorded.span().end { return @later.home_on(day) }
+  @recorded.home_on(day)
+}
+
 pub fn Roster.new(calendar: Calendar) -> Roster {
   claim discovery.reads_back(result.recorded, calendar) and result.changes.is_empty()
 
@@ -28,6 +39,7 @@ pub fn Roster.new(calendar: Calendar) -> Roster {
 pub fn Roster.is_home(self, day: Int) -> Bool {
   // A one-time change wins over the cycle, over an exception and over a projection.
   claim if @changes.get(day) is some(is_home) { result == is_home }
+  claim result == @home_on(day)
 
   @changes.get(day) else @is_home_unchanged(day)
 }
@@ -35,6 +47,7 @@ pub fn Roster.is_home(self, day: Int) -> Bool {
 pub fn Roster.is_home_unchanged(self, day: Int) -> Bool {
   // A projection never stands in for a recorded day.
   claim if @recorded.span().has(day) { result == @recorded.is_home(day) }
+  claim result == @home_unchanged_on(day)
 
   span = @recorded.span()
   if day < span.start { return @earlier.is_home(day) }
@@ -60,6 +73,13 @@ pub fn Roster.change(edit self, span: Span, is_home: Bool?) {
 // Returns the span's days as pieces, with the projections and the changes worked in.
 pub fn Roster.timeline(self, span: Span) -> Timeline {
   require all_dates.start <= span.start < span.end <= all_dates.end
+  claim result.span() == span
+  claim every day in span.start..span.end { result.home_on(day) == @home_on(day) }
+
+  // A one-time change wins here too, so it wins in each shared answer.
+  claim every day, is_home in @changes {
+    if span.has(day) { result.home_on(day) == is_home }
+  }
 
   changed = @changes.keys().sorted()
   known = @recorded.span()
@@ -71,19 +91,41 @@ pub fn Roster.timeline(self, span: Span) -> Timeline {
     parts.push(@part_of(Piece(before, @earlier), before, changed))
   }
 
-  for piece in @recorded.pieces {
+  for at, piece in @recorded.pieces {
+    spec reached = timelines.end_of(@recorded.pieces[..at], known.start)
+
+    invariant timelines.end_of(parts, span.start) == min(max(reached, span.start), span.end)
+    invariant parts.is_empty() or parts[0].span.start == span.start
+    invariant every part in parts { @agrees_with(part) }
+
+    proof timelines.piece_decides(@recorded.pieces, at)
     inside = piece.span.overlap(span)
     if not inside.is_empty() { parts.push(@part_of(piece, inside, changed)) }
   }
 
   if not after.is_empty() { parts.push(@part_of(Piece(after, @later), after, changed)) }
-  Timeline(parts)
+  timeline = Timeline(parts)
+  proof timelines.follows_pieces(timeline, day => @home_on(day))
+  timeline
+}
+
+spec fn Roster.agrees_with(self, part: Piece) -> Bool {
+  every day in part.span.start..part.span.end { part.home_on(day) == @home_on(day) }
 }
 
 // Cuts a piece down to the span, and applies the changes there. `changed` has their days, in order.
 fn Roster.part_of(self, piece: Piece, span: Span, changed: [Int]) -> Piece {
+  proved require changed == @changes.keys().sorted()
+  proved require every day in span.start..span.end { piece.home_on(day) == @home_unchanged_on(day) }
+  claim result.span == span and @agrees_with(result)
+
   first = changed.partition_point(day => day < span.start)
   end = changed.partition_point(day => day < span.end)
   special_days = piece.exception_days(span) + changed[first..end]
+  prove every day in span.start..span.end { changed[first..end].has(day) == @changes.has(day) }
+  prove every day in span.start..span.end {
+    special_days.has(day) == (piece.is_exception(day) or @changes.has(day))
+  }
+
   Piece.with_special_days(span, piece.cycle, special_days, day => @is_home(day))
 }
