@@ -1,59 +1,177 @@
-// Answers questions about the days that several people have at home together.
+// Answers questions about the days that several people have at home together. The claims give each
+// answer's whole text, in terms of going through everyone's roster day by day.
 import ./books { Book, LookupError }
+import ./counting { tally }
 import ./labels
 import ./runs
 import ./spans { Span }
 import ./timelines { Timeline }
 
+// The people who were asked about.
+pub spec data Family { book: Book, names: List<Text> }
+
+pub spec fn Family.all_home(self, day: Int) -> Bool {
+  every name in @names {
+    @book.people.get(name) is some(roster) and roster.home_on(day)
+  }
+}
+
+pub spec fn Family.all_recorded(self, day: Int) -> Bool {
+  every name in @names {
+    @book.people.get(name) is some(roster)
+      and roster.recorded.span().start <= day < roster.recorded.span().end
+  }
+}
+
+pub spec fn Family.days_together(self, start: Int, end: Int) -> Int {
+  tally(start, end, day => @all_home(day))
+}
+
+pub spec fn Family.is_free(self, start: Int, size: Int) -> Bool {
+  every day in start..start + size { @all_home(day) }
+}
+
+pub spec fn Family.date(self, day: Int) -> [u8] { labels.marked(day, @all_recorded(day)) }
+
 pub type Together {
-  timeline: Timeline,
+  pub readonly family: ProofOnly<Family>,
+  pub readonly timeline: Timeline,
   recorded: Span,  // The days that are in everyone's calendar. Any other day is projected.
 }
+  // Nobody is away on a day together, and no day that they share is missed.
+  claim every day in @timeline.span().start..@timeline.span().end {
+    @timeline.home_on(day) == @family.all_home(day)
+  }
+  // A day that's beyond anyone's calendar never passes for a recorded one.
+  claim every day: Int { @recorded.has(day) == @family.all_recorded(day) }
 
 // Combines these people's cycles over a span.
 pub fn Together.new(book: Book, names: [Text], span: Span) -> Together fails LookupError {
-  // A day that's beyond anyone's calendar never passes for a recorded one.
+  claim succeeds == (not names.is_empty() and every name in names { book.people.has(name) })
   claim if succeeds {
-    every day: Int { result.recorded.has(day) == all_recorded(book, names, day) }
+    identical(result.family, Family { book, names }) and result.timeline.span() == span
   }
 
   first = book.roster(names.first() else fail :nobody)
   var timeline = first.timeline(span), recorded = first.recorded.span()
   for at in 1..names.size {
-    invariant every day: Int { recorded.has(day) == all_recorded(book, names[..at], day) }
+    spec so_far = Family { book, names: names[..at] }
+
+    invariant every name in names[..at] { book.people.has(name) }
+    invariant timeline.span() == span
+    invariant every day in span.start..span.end { timeline.home_on(day) == so_far.all_home(day) }
+    invariant every day: Int { recorded.has(day) == so_far.all_recorded(day) }
 
     roster = book.roster(names[at])
     timeline = timeline.shared_with(roster.timeline(span))
     recorded = recorded.overlap(roster.recorded.span())
   }
 
-  Together { timeline, recorded }
-}
-
-spec fn all_recorded(book: Book, names: [Text], day: Int) -> Bool {
-  every name in names {
-    book.people.get(name) is some(roster)
-      and roster.recorded.span().start <= day < roster.recorded.span().end
-  }
+  Together { family: proof_only(Family { book, names }), timeline, recorded }
 }
 
 pub fn Together.count(self) -> Text {
+  spec start = @timeline.span().start
+  spec end = @timeline.span().end
+  spec all = @family.days_together(start, end)
+  spec on_record = tally(start, end, day => @family.all_home(day) and @family.all_recorded(day))
+  spec beyond = tally(start, end, day => @family.all_home(day) and not @family.all_recorded(day))
+  spec opening = all.with_noun("day", "days").bytes
+    + " together from "
+    + @family.date(start)
+    + " to "
+    + @family.date(end - 1)
+  claim result
+    == if every day in start..end { @family.all_recorded(day) } {
+      opening
+    } else {
+      opening + ": {on_record.with_commas()} recorded, {beyond.with_commas()} projected"
+    }
+
   span = @timeline.span()
   total = @timeline.count(span)
+  proof counts_days_together(self, end)
+  proof counting.divides(
+    start,
+    end,
+    @recorded.start,
+    @recorded.end,
+    day => timelines.home_in(@timeline.pieces, day),
+    day => @family.all_home(day) and @family.all_recorded(day),
+    day => @family.all_home(day) and not @family.all_recorded(day),
+  )
   var answer = "{total.with_noun("day", "days")} together from {@dates()}"
+  prove (span.overlap(@recorded) == span)
+    == (@family.all_recorded(start) and @family.all_recorded(end - 1))
   if span.overlap(@recorded) != span {
     known = @timeline.count(@recorded)
+    prove known == on_record and total - known == beyond
     answer.add(": {known.with_commas()} recorded, {(total - known).with_commas()} projected")
   }
 
   answer
 }
 
-pub fn Together.nth(self, n: Int) -> Text? { labels.date(try @timeline.nth(n), @recorded) }
+pub fn Together.nth(self, n: Int) -> Text? {
+  spec span = @timeline.span()
+  claim (result is none) == (@family.days_together(span.start, span.end) < n)
+  claim if result is some(answer) {
+    any day in span.start..span.end {
+      @family.all_home(day)
+        and @family.days_together(span.start, day) == n - 1
+        and answer == @family.date(day)
+    }
+  }
+
+  proof counts_days_together(self, span.end)
+  found = try @timeline.nth(n)
+  proof counts_days_together(self, found)
+  labels.date(found, @recorded)
+}
 
 pub fn Together.next_run(self, size: Int) -> Text? {
-  labels.dates(try runs.find_first(@timeline, size), @recorded)
+  spec span = @timeline.span()
+  claim if result is none {
+    every start in span.start..=span.end - size { not @family.is_free(start, size) }
+  }
+
+  claim if result is some(answer) {
+    any start in span.start..=span.end - size {
+      @family.is_free(start, size)
+        and (every earlier in span.start..start { not @family.is_free(earlier, size) })
+        and answer == @family.date(start) + " to " + @family.date(start + size - 1)
+    }
+  }
+
+  prove every start in span.start..=span.end - size {
+    runs.is_free(@timeline, start, size) == @family.is_free(start, size)
+  }
+
+  run = try runs.find_first(@timeline, size)
+  prove @timeline.home_on(run.start) and @timeline.home_on(run.end - 1)
+  labels.dates(run, @recorded)
 }
 
 // Names the days that a search covers.
-pub fn Together.dates(self) -> Text { labels.dates(@timeline.span(), @recorded) }
+pub fn Together.dates(self) -> Text {
+  claim result
+    == @family.date(@timeline.span().start) + " to " + @family.date(@timeline.span().end - 1)
+
+  labels.dates(@timeline.span(), @recorded)
+}
+
+proof fn counts_days_together(together: Together, end: Int) {
+  spec start = together.timeline.span().start
+
+  require end <= together.timeline.span().end
+
+  claim together.timeline.days_home(start, end) == together.family.days_together(start, end)
+
+  counting.agrees(
+    start,
+    end,
+    0,
+    day => timelines.home_in(together.timeline.pieces, day),
+    day => together.family.all_home(day),
+  )
+}

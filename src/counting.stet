@@ -24,3 +24,25 @@ pub proof fn agrees(start: Int, end: Int, shift: Int, near: fn(Int) -> Bool, far
 
   if start < end { agrees(start, end - 1, shift, near, far) }
 }
+
+// A count is made up of its part in the window from `low` up to `high`, and its part outside.
+pub proof fn divides(
+  start: Int,
+  end: Int,
+  low: Int,
+  high: Int,
+  passes: fn(Int) -> Bool,
+  inside: fn(Int) -> Bool,
+  outside: fn(Int) -> Bool,
+) {
+  require every at in start..end {
+    inside(at) == (passes(at) and low <= at < high)
+      and outside(at) == (passes(at) and not (low <= at < high))
+  }
+
+  decreases end - start
+  claim tally(start, end, inside) == tally(max(start, low), min(end, high), passes)
+  claim tally(start, end, inside) + tally(start, end, outside) == tally(start, end, passes)
+
+  if start < end { divides(start, end - 1, low, high, passes, inside, outside) }
+}

@@ -1,15 +1,21 @@
 // How a day is written in an answer. Answers get every date from here, so none misses its mark.
-import time { Date }
+import time { Date, DayNumber }
 import ./rosters { Roster }
 import ./spans { Span }
 
+pub spec fn marked(day: Int, is_recorded: Bool) -> [u8] {
+  opaque
+
+  number = DayNumber.of(day) else return []
+  if is_recorded {
+    "{Date.from_day_number(number)}"
+  } else {
+    "{Date.from_day_number(number)} (projected)"
+  }
+}
+
 pub fn date(day: Int, recorded: Span) -> Text {
-  claim result
-    == if recorded.has(day) {
-      "{Date.from_day_number(day)}"
-    } else {
-      "{Date.from_day_number(day)} (projected)"
-    }
+  claim result == marked(day, recorded.start <= day < recorded.end)
 
   var text = "{Date.from_day_number(day)}"
   if not recorded.has(day) { text.add(" (projected)") }
@@ -22,6 +28,15 @@ pub fn dates(span: Span, recorded: Span) -> Text {
 
 // Returns one of a person's days. If it's recorded and unchanged, this is a line of a calendar.
 pub fn day_line(roster: Roster, day: Int) -> Text {
+  spec is_recorded = roster.recorded.span().start <= day < roster.recorded.span().end
+  spec usual = if roster.home_unchanged_on(day) { "home" } else { "away" }
+  claim result
+    == marked(day, is_recorded) + match roster.changes.get(day) {
+      none => " {usual}"
+      some(true) => " home (changed, was {usual})"
+      some(false) => " away (changed, was {usual})"
+    }
+
   var line = date(day, roster.recorded.span())
   line.add(" {word(roster.is_home(day))}")
   if roster.changes.has(day) {
