@@ -121,7 +121,7 @@ fn add(path: Path, name: Str, calendar: Path?) {
 }
 
 fn change_days(path: Path, name: Str, span: Span, is_home: Bool?) {
-  update(path, (edit book) => book.roster(name).change(span, is_home))
+  update(path, (edit book) => book.change(name, span, is_home))
 }
 
 fn print_days(roster: Roster, span: Span) {
