@@ -1,10 +1,13 @@
 // A book as it's saved: a SavedBook in Stet's binary format, and then the CRC-32C of those bytes.
+part saved_meaning
+
 import bytes { Bytes }
 import crc
 import time { DayNumber }
 import ./bit_rows { Bits }
 import ./books { Book }
 import ./cycles { Cycle }
+import ./periods { wrapped }
 import ./pieces { Piece }
 import ./rosters { Roster }
 import ./spans { Span, all_dates }
@@ -99,22 +102,51 @@ fn unpack_roster(saved: SavedRoster) -> Roster? {
 }
 
 fn pack_piece(piece: Piece, running_count: Int) -> SavedPiece {
+  claim result.is_valid(piece.span.start)
+    and result.holds(piece)
+    and result.running_count == running_count
+
   var gaps = List<u32>(), next = piece.span.start
-  for exception in piece.exceptions {
+  for at, exception in piece.exceptions {
+    invariant gaps.size == at and next == after_exceptions(piece, at) and has_gaps(piece, gaps)
+
     gaps.push(u32(exception.day - next))
     next = exception.day + 1
   }
 
   pattern = pack_cycle(piece.cycle, piece.span.start)
-  SavedPiece { days: u32(piece.span.size()), pattern, gaps, running_count: u32(running_count) }
+  saved = SavedPiece {
+    days: u32(piece.span.size()),
+    pattern,
+    gaps,
+    running_count: u32(running_count),
+  }
+
+  proof gaps_lead_to_exceptions(saved, piece, saved.gaps.size)
+  prove every day in piece.span.start..piece.span.end {
+    piece.is_exception(day) == saved.is_among(saved.gaps.size, day - piece.span.start)
+  }
+
+  saved
 }
 
 fn unpack_piece(saved: SavedPiece, start: Int) -> Piece? {
+  claim (result is not none) == saved.is_valid(start)
+  claim if result is some(piece) { piece.span.start == start and saved.holds(piece) }
+
   span = Span { start, end: start + saved.days }
   if span.is_empty() or span.end > all_dates.end { return none }
 
   var piece = Piece(span, try unpack_cycle(saved.pattern, start)), next = start
-  for gap in saved.gaps {
+  for at, gap in saved.gaps {
+    invariant next == start + saved.past(at) and piece.span == span
+    invariant holds_cycle(saved.pattern, start, piece.cycle)
+    invariant every done in 0..at { saved.past(done + 1) <= next - start <= saved.days }
+    invariant every day in start..span.end {
+      piece.home_on(day) == (piece.cycle.home_on(day) != saved.is_among(at, day - start))
+    }
+
+    prove next + gap + 1 == start + saved.past(at + 1)
     day = next + gap
     if day >= span.end { return none }
     piece.set(day, not piece.cycle.is_home(day))
@@ -125,16 +157,38 @@ fn unpack_piece(saved: SavedPiece, start: Int) -> Piece? {
 }
 
 fn pack_cycle(cycle: Cycle, start: Int) -> SavedPattern {
+  claim is_valid_pattern(result) and holds_cycle(result, start, cycle)
+
   pattern = cycle.pattern_from(start)
   packed = List.filled_by(pattern.size.ceil_div(8), at => u8.wrap(pattern.word_at(8 * at)))
+  prove every at in 0..pattern.size { packed_bit(packed, at) == pattern.bit(at) } by {
+    word = pattern.word_at(8 * (at / 8))
+    prove has_bit(u8.wrap(word), at % 8) == has_bit(word, at % 8) by bits
+  }
+
+  prove every day: Int {
+    cycle.home_on(day) == packed_bit(packed, wrapped(day - start, pattern.size))
+  } by {
+    cycles.same_in_first_turn(cycle, start, day)
+  }
+
   (u32(pattern.size), packed)
 }
 
 fn unpack_cycle(saved: SavedPattern, start: Int) -> Cycle? {
+  claim (result is not none) == is_valid_pattern(saved)
+  claim if result is some(cycle) { holds_cycle(saved, start, cycle) }
+
   (period, packed) = saved
   if period == 0 or packed.size != Int(period).ceil_div(8) { return none }
 
   var pattern = Bits()
-  for byte in packed { pattern.push_word(byte, min(period - pattern.size, 8)) }
+  for at, byte in packed {
+    invariant pattern.size == min(8 * at, period)
+    invariant every done in 0..pattern.size { pattern.bit(done) == packed_bit(packed, done) }
+
+    pattern.push_word(byte, min(period - pattern.size, 8))
+  }
+
   Cycle(start, pattern)
 }
