@@ -32,7 +32,7 @@ pub fn Book.put(edit self, name: Str, take roster: Roster) {
     identical(@people.get(name), old roster)
   }
 
-  if @people.get(name) is some(was) { roster.changes = was.changes }
+  if @people.get(name) is some(was) { roster.copy_changes(was) }
   @people[name] = roster
 }
 

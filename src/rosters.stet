@@ -9,11 +9,16 @@ import ./projection { project }
 import ./spans { Span, all_dates }
 import ./timelines { Timeline }
 
-pub data Roster {
-  recorded: Timeline,
-  earlier: Cycle,
-  later: Cycle,
-  changes: Map<Int, Bool>,  // Whether they're at home, on each day that has been changed.
+pub type Roster {
+  pub readonly recorded: Timeline,
+  pub readonly earlier: Cycle,
+  pub readonly later: Cycle,
+  pub readonly changes: Map<Int, Bool>,  // Whether they're at home, on each day that was changed.
+}
+  claim all_dated(@changes)  // A book with any other change couldn't be read again.
+
+pub spec fn all_dated(changes: Map<Int, Bool>) -> Bool {
+  every day, _ in changes { all_dates.start <= day < all_dates.end }
 }
 
 // What a roster means: the day's change, or else its record, or else the projection on its side.
@@ -36,6 +41,19 @@ pub fn Roster.new(calendar: Calendar) -> Roster {
   Roster { recorded, earlier, later, changes: Map() }
 }
 
+pub fn Roster.from_parts(
+  take recorded: Timeline,
+  take earlier: Cycle,
+  take later: Cycle,
+  take changes: Map<Int, Bool>,
+) -> Roster {
+  proved require all_dated(changes)
+
+  Roster { recorded, earlier, later, changes }
+}
+
+pub fn Roster.copy_changes(edit self, other: Roster) { @changes = other.changes }
+
 pub fn Roster.is_home(self, day: Int) -> Bool {
   // A one-time change wins over the cycle, over an exception and over a projection.
   claim if @changes.get(day) is some(is_home) { result == is_home }
@@ -57,6 +75,7 @@ pub fn Roster.is_home_unchanged(self, day: Int) -> Bool {
 
 // Gives each day of the span a one-time change, or with none, takes their changes away.
 pub fn Roster.change(edit self, span: Span, is_home: Bool?) {
+  require all_dates.start <= span.start and span.end <= all_dates.end
   claim every day: Int {
     @changes.get(day) == if span.has(day) { is_home } else { (old @changes).get(day) }
   }

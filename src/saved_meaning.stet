@@ -52,6 +52,100 @@ spec fn SavedPiece.holds(self, piece: Piece) -> Bool {
   }
 }
 
+spec fn SavedRoster.start_of(self, at: Int) -> Int {
+  decreases at
+
+  if 0 < at <= @pieces.size { @start_of(at - 1) + @pieces[at - 1].days } else { @start }
+}
+
+spec fn SavedRoster.recorded_home(self, day: Int) -> Bool {
+  opaque
+
+  any at, piece in @pieces {
+    @start_of(at) <= day < @start_of(at + 1) and piece.home_at(day - @start_of(at))
+  }
+}
+
+spec fn SavedRoster.total_through(self, at: Int) -> Int {
+  tally(@start, @start_of(at + 1), day => @recorded_home(day))
+}
+
+spec fn SavedRoster.is_valid(self) -> Bool {
+  opaque
+
+  not @pieces.is_empty()
+    and is_valid_pattern(@earlier)
+    and is_valid_pattern(@later)
+    and rosters.all_dated(@changes)
+    and every at, piece in @pieces {
+      piece.is_valid(@start_of(at)) and piece.running_count == @total_through(at)
+    }
+}
+
+spec fn SavedRoster.holds(self, roster: Roster) -> Bool {
+  opaque
+
+  span = roster.recorded.span()
+  span.start == @start
+    and span.end == @start_of(@pieces.size)
+    and (every day in span.start..span.end { roster.recorded.home_on(day) == @recorded_home(day) })
+    and holds_cycle(@earlier, @start, roster.earlier)
+    and holds_cycle(@later, @start, roster.later)
+    and identical(roster.changes, @changes)
+}
+
+spec fn SavedBook.is_valid(self) -> Bool {
+  every _, roster in @people { roster.is_valid() }
+}
+
+spec fn SavedBook.holds(self, book: Book) -> Bool {
+  every name: Text {
+    @people.has(name) == book.people.has(name)
+      and (not @people.has(name) or @people[name].holds(book.people[name]))
+  }
+}
+
+proof fn pieces_make_timeline(saved: SavedRoster, timeline: Timeline) {
+  require saved.pieces.size == timeline.pieces.size, saved.start == timeline.span().start
+  require every at, piece in timeline.pieces { saved.pieces[at].holds(piece) }
+  claim every at, piece in timeline.pieces {
+    piece.span.start == saved.start_of(at) and piece.span.end == saved.start_of(at + 1)
+  }
+
+  claim every day in saved.start..timeline.span().end {
+    timeline.home_on(day) == saved.recorded_home(day)
+  }
+
+  claim every at in 0..saved.pieces.size { timeline.totals[at + 1] == saved.total_through(at) }
+
+  prove every at in 0..timeline.pieces.size {
+    timeline.pieces[at].span.start == saved.start_of(at)
+      and timeline.pieces[at].span.end == saved.start_of(at + 1)
+  }
+
+  prove every day in saved.start..timeline.span().end {
+    timeline.home_on(day) == saved.recorded_home(day)
+  } by {
+    unfold saved.recorded_home(day)
+    unfold timelines.home_in(timeline.pieces, day)
+  }
+
+  prove every at in 0..saved.pieces.size { timeline.totals[at + 1] == saved.total_through(at) } by {
+    counting.agrees(
+      saved.start,
+      saved.start_of(at + 1),
+      0,
+      day => timelines.home_in(timeline.pieces, day),
+      day => saved.recorded_home(day),
+    )
+  }
+}
+
+proof fn holds_one_book(saved: SavedBook, a: Book, b: Book) {
+  require saved.holds(a), saved.holds(b)
+  claim same_days(a, b)
+}
+
 proof fn gaps_lead_to_exceptions(saved: SavedPiece, piece: Piece, count: Int) {
   require 0 <= count <= saved.gaps.size, saved.gaps.size == piece.exceptions.size
   require has_gaps(piece, saved.gaps)

@@ -6,6 +6,7 @@ import crc
 import time { DayNumber }
 import ./bit_rows { Bits }
 import ./books { Book }
+import ./counting { tally }
 import ./cycles { Cycle }
 import ./periods { wrapped }
 import ./pieces { Piece }
@@ -41,64 +42,141 @@ pub Damaged is Shown {
   fn text(self) -> Text { "the book is damaged, or that file isn't a book" }
 }
 
+// Whether two books have the same people, with the same calendars, projections and changes.
+pub spec fn same_days(a: Book, b: Book) -> Bool {
+  every name: Text {
+    match (a.people.get(name), b.people.get(name)) {
+      (some(first), some(second)) => first.recorded.span() == second.recorded.span()
+        and first.changes == second.changes
+        and every day: Int {
+          first.home_unchanged_on(day) == second.home_unchanged_on(day)
+        }
+      (none, none) => true
+      else => false
+    }
+  }
+}
+
+spec fn has_checksum(contents: [u8]) -> Bool {
+  4 <= contents.size <= 1 << 48
+    and contents.le32(contents.size - 4) == crc.crc32c(0, contents[..contents.size - 4])
+}
+
 pub fn encode(book: Book) -> List<u8> {
-  var people = Map<Text, SavedRoster>()
-  for name, roster in book.people { people[name] = pack_roster(roster) }
-  var contents = bytes.encode(SavedBook { people })
+  // What's saved is never refused, and has the same people with the same days.
+  claim same_days(decode(result), book)
+
+  saved = pack_book(book)
+  var contents = bytes.encode(saved)
+  spec body = contents
   contents.put_le32(crc.crc32c(0, contents))
+  prove contents[..contents.size - 4] == body
+  prove has_checksum(contents) and bytes.spells(contents[..contents.size - 4], saved)
+  prove every loaded: Book {
+    if saved.holds(loaded) { same_days(loaded, book) }
+  } by {
+    holds_one_book(saved, loaded, book)
+  }
+
   contents
 }
 
 pub fn decode(contents: [u8]) -> Book fails Damaged {
+  // Nothing is answered from a file whose checksum is wrong.
+  claim if succeeds { has_checksum(contents) }
+  claim every saved: SavedBook {
+    if has_checksum(contents) and bytes.spells(contents[..contents.size - 4], saved) {
+      succeeds == saved.is_valid() and (fails or saved.holds(result))
+    }
+  }
+
+  proof maps_go_by_entries()
   body = contents.slice(0, contents.size - 4) else fail Damaged {}
   if contents.le32(body.size) != crc.crc32c(0, body) { fail Damaged {} }
   saved = bytes.try_decode<SavedBook>(body) else fail Damaged {}
-  var book = Book {}
-  for name, roster in saved.people {
-    book.people[name] = unpack_roster(roster) else fail Damaged {}
+  prove bytes.is_lossless<SavedBook>()
+  prove every other: SavedBook {
+    if bytes.spells(body, other) { identical(saved, other) }
   }
 
+  unpack_book(saved) else fail Damaged {}
+}
+
+fn pack_book(book: Book) -> SavedBook {
+  claim result.is_valid() and result.holds(book)
+
+  var people = Map<Text, SavedRoster>()
+  for name, roster in book.people { people[name] = pack_roster(roster) }
+  SavedBook { people }
+}
+
+fn unpack_book(saved: SavedBook) -> Book? {
+  claim (result is not none) == saved.is_valid()
+  claim if result is some(book) { saved.holds(book) }
+
+  var book = Book {}
+  for name, roster in saved.people { book.people[name] = try unpack_roster(roster) }
   book
 }
 
 fn pack_roster(roster: Roster) -> SavedRoster {
+  claim result.is_valid() and result.holds(roster)
+
   start = roster.recorded.span().start
   var packed = List<SavedPiece>()
   for at, piece in roster.recorded.pieces {
+    invariant packed.size == at
+    invariant every done in 0..at {
+      packed[done].is_valid(roster.recorded.pieces[done].span.start)
+        and packed[done].holds(roster.recorded.pieces[done])
+        and packed[done].running_count == roster.recorded.totals[done + 1]
+    }
+
     packed.push(pack_piece(piece, roster.recorded.totals[at + 1]))
   }
 
-  SavedRoster {
+  saved = SavedRoster {
     start,
     pieces: packed,
     earlier: pack_cycle(roster.earlier, start),
     later: pack_cycle(roster.later, start),
     changes: roster.changes,
   }
+
+  proof pieces_make_timeline(saved, roster.recorded)
+  saved
 }
 
 fn unpack_roster(saved: SavedRoster) -> Roster? {
+  claim (result is not none) == saved.is_valid()
+  claim if result is some(roster) { saved.holds(roster) }
+
   if saved.pieces.is_empty() or saved.changes.any((day, _) => not all_dates.has(day)) {
     return none
   }
 
   var unpacked = List<Piece>(), start: Int = saved.start
-  for piece in saved.pieces {
+  for at, piece in saved.pieces {
+    invariant unpacked.size == at and start == saved.start_of(at)
+    invariant every done in 0..at {
+      unpacked[done].span.start == saved.start_of(done)
+        and saved.pieces[done].is_valid(saved.start_of(done))
+        and saved.pieces[done].holds(unpacked[done])
+    }
+
     unpacked.push(try unpack_piece(piece, start))
     start += piece.days
   }
 
   recorded = Timeline(unpacked)
+  proof pieces_make_timeline(saved, recorded)
   for at, piece in saved.pieces {
     if recorded.totals[at + 1] != piece.running_count { return none }
   }
 
-  Roster {
-    recorded,
-    earlier: try unpack_cycle(saved.earlier, saved.start),
-    later: try unpack_cycle(saved.later, saved.start),
-    changes: saved.changes,
-  }
+  earlier = try unpack_cycle(saved.earlier, saved.start)
+  later = try unpack_cycle(saved.later, saved.start)
+  Roster.from_parts(recorded, earlier, later, saved.changes)
 }
 
 fn pack_piece(piece: Piece, running_count: Int) -> SavedPiece {
