@@ -37,9 +37,66 @@ pub Invalid is Shown {
 const separators = ascii_set(" \t,\r")
 const byte_order_mark: [u8] = [0xef, 0xbb, 0xbf]
 
+// What a line says, however it's spaced: each "home" and "away" that starts before `end`.
+spec fn words_before(line: [u8], end: Int) -> [Bool] {
+  decreases end
+
+  if end <= 0 { return [] }
+  earlier = words_before(line, end - 1)
+  if appears_at(line, "home", end - 1) { return earlier + [true] }
+  if appears_at(line, "away", end - 1) { earlier + [false] } else { earlier }
+}
+
+spec fn words(line: [u8]) -> [Bool] {
+  opaque
+
+  words_before(line, line.find_or_end('#'))
+}
+
+spec fn words_of_first(lines: [[u8]], count: Int) -> [Bool] {
+  decreases count
+
+  if 0 < count <= lines.size {
+    words_of_first(lines, count - 1) + words(lines[count - 1])
+  } else {
+    []
+  }
+}
+
+spec fn starts_on(line: [u8], day: Int) -> Bool {
+  opaque
+
+  at = line.skip(0, separators)
+  at + 10 <= line.size
+    and time.parsed_date(line[at..at + 10]) is some(date)
+    and time.epoch_day(date) == day
+}
+
+spec fn has_days(days: Bits, expected: [Bool]) -> Bool {
+  days.size == expected.size and every at, is_home in expected { days.bit(at) == is_home }
+}
+
 pub fn parse(text: [u8]) -> Calendar fails Invalid {
+  spec lines = (text.strip_prefix(byte_order_mark) else text).parts('\n')
+
+  // There's a day for each word and no other, and a line's first word falls on the line's date.
+  claim if succeeds { has_days(result.days, words_of_first(lines, lines.size)) }
+  claim if succeeds {
+    every at, line in lines {
+      words(line).is_empty() or starts_on(line, result.start + words_of_first(lines, at).size)
+    }
+  }
+
   var start: Int? = none, days = Bits(), line_number = 0
   for line in (text.strip_prefix(byte_order_mark) else text).split('\n') {
+    invariant 0 <= line_number <= lines.size and _rest.remaining() == lines[line_number..]
+    invariant has_days(days, words_of_first(lines, line_number))
+    invariant every at in 0..line_number {
+      words(lines[at]).is_empty()
+        or (start is some(first) and starts_on(lines[at], first + words_of_first(lines, at).size))
+    }
+
+    prove line == lines[line_number]
     line_number += 1
     parse_line(line, edit start, edit days) catch problem { fail :at_line(line_number, problem) }
   }
@@ -48,10 +105,18 @@ pub fn parse(text: [u8]) -> Calendar fails Invalid {
 }
 
 fn parse_line(line: [u8], edit start: Int?, edit days: Bits) fails Problem {
+  claim if succeeds { is_extended(old days, days, words(line)) }
+  claim old start is none or start == old start
+  claim if succeeds and not words(line).is_empty() {
+    start is some(first) and starts_on(line, first + old days.size)
+  }
+
   var at = line.skip(0, separators)
+  proof has_no_words(line, 0, at)
   if is_finished(line, at) { return }
 
   date = Date.parse(line[at..].first_items(10)) else fail :bad_date
+  proof dates_have_no_words(line, at)
   at = next_field(line, at + 10) else fail :bad_date
   first = start else date.day_number()
   start = first
@@ -59,9 +124,14 @@ fn parse_line(line: [u8], edit start: Int?, edit days: Bits) fails Problem {
   if date.day_number() < expected { fail :out_of_order(date) }
   if date.day_number() > expected { fail :missing_day(Date.from_day_number(expected)) }
 
+  prove starts_on(line, expected)
   loop {
+    invariant 0 <= at <= line.find_or_end('#')
+      and is_extended(old days, days, words_before(line, at))
+
     is_home = line[at..].starts_with("home")
     if not is_home and not line[at..].starts_with("away") { fail :bad_word }
+    proof is_one_word(line, at, is_home)
     at = next_field(line, at + 4) else fail :bad_word
     if first + days.size == all_dates.end { fail :past_last_date }
     days.push(is_home)
@@ -73,6 +143,48 @@ fn is_finished(line: [u8], at: Int) -> Bool { at == line.size or line[at] == '#'
 
 // Returns where the next field starts, or none if the one before doesn't stop at `end`.
 fn next_field(line: [u8], end: Int) -> Int? {
+  claim if result is some(next) {
+    end <= next <= line.size and words_before(line, next) == words_before(line, end)
+  }
+
+  claim if result is some(next) and end <= line.find_or_end('#') { next <= line.find_or_end('#') }
+
   next = line.skip(end, separators)
+  proof has_no_words(line, end, next)
   if next > end or is_finished(line, end) { next } else { none }
+}
+
+spec fn is_extended(before: Bits, after: Bits, added: [Bool]) -> Bool {
+  after.size == before.size + added.size and every at in 0..after.size {
+    after.bit(at) == if at < before.size { before.bit(at) } else { added[at - before.size] }
+  }
+}
+
+proof fn has_no_words(line: [u8], start: Int, end: Int) {
+  require 0 <= start <= end <= line.size,
+    every at in start..end { line[at] != 'h' and line[at] != 'a' }
+  decreases end
+  claim words_before(line, end) == words_before(line, start)
+
+  if start < end { has_no_words(line, start, end - 1) }
+}
+
+proof fn dates_have_no_words(line: [u8], at: Int) {
+  require 0 <= at <= line.find_or_end('#'),
+    at + 10 <= line.size,
+    time.parsed_date(line[at..at + 10]) is not none
+  claim words_before(line, at + 10) == words_before(line, at) and at + 10 <= line.find_or_end('#')
+
+  prove every i in 0..10 { line[at + i] is '0'..='9' | '-' } by { cases i }
+
+  has_no_words(line, at, at + 10)
+}
+
+proof fn is_one_word(line: [u8], at: Int, is_home: Bool) {
+  require 0 <= at <= line.find_or_end('#'),
+    appears_at(line, if is_home { "home" } else { "away" }, at)
+  claim words_before(line, at + 4) == words_before(line, at) + [is_home]
+    and at + 4 <= line.find_or_end('#')
+
+  unfold words_before(line, at + 4) 4
 }
