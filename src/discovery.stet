@@ -29,7 +29,17 @@ pub fn compress(calendar: Calendar) -> Timeline {
   timeline
 }
 
+pub spec fn has_calendar(timeline: Timeline, calendar: Calendar) -> Bool {
+  timeline.span().start == calendar.start
+    and timeline.span().end == calendar.start + calendar.days.size
+    and every day in calendar.start..calendar.start + calendar.days.size {
+      timeline.home_on(day) == calendar.days.bit(day - calendar.start)
+    }
+}
+
 pub fn reads_back(timeline: Timeline, calendar: Calendar) -> Bool {
+  claim if result { has_calendar(timeline, calendar) }
+
   span = calendar.span()
   timeline.span() == span
     and every day in span.start..span.end { timeline.is_home(day) == calendar.is_home(day) }

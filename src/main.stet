@@ -10,11 +10,15 @@ import zone
 import ./answers { Together }
 import ./books { Book }
 import ./calendars
+import ./discovery
 import ./labels
 import ./listing
 import ./rosters { Roster }
 import ./spans { Span, all_dates }
 import ./storage
+
+// No command writes a file except by `update`.
+claim never uses files except [files.read, update]
 
 // Keeps calendars in the file BOOK as cycles and exceptions, and finds the days at home together.
 data Options { book: cli.File, command: Command }
@@ -76,6 +80,10 @@ fn main() -> u8 {
 }
 
 fn run(path: Path, command: Command) {
+  // Asking never changes the book, and no command saves it twice.
+  claim if command is not :add(..) | :change(..) | :undo(..) | :remove(..) { update never called }
+  claim update.calls.size <= 1
+
   match command {
     :add(name, calendar) => add(path, name, calendar.path())
     :days(name, first, last) => {
@@ -110,11 +118,27 @@ fn run(path: Path, command: Command) {
 }
 
 fn combine(path: Path, who: [Text], span: Span) -> Together {
+  // The answer is about this span of the saved book, and about everyone unless some were named.
+  claim if succeeds {
+    result.timeline.span() == span and any load(from) returned book {
+      from == path
+        and identical(result.family.book, book)
+        and result.family.names == if who.is_empty() { book.people.keys() } else { who }
+    }
+  }
+
   book = load(path)
   Together(book, if who.is_empty() { book.people.keys() } else { who }, span)
 }
 
 fn add(path: Path, name: Str, calendar: Path?) {
+  // A bad calendar saves nothing, and a good one is added with just the days that were parsed.
+  claim before update(_, _) { calendars.parse returned _ }
+  claim before Book.put(_, added, roster) {
+    added == name
+      and any calendars.parse(_) returned parsed { discovery.has_calendar(roster.recorded, parsed) }
+  }
+
   roster = Roster(calendars.parse(io.reader_or_stdin(calendar).read_all()))
   update(path, (edit book) => book.put(name, roster))
   Console.print(listing.summary(name, roster))
@@ -130,6 +154,10 @@ fn print_days(roster: Roster, span: Span) {
 
 // With no last date, the span is one day.
 fn span_of(first: Date, last: Date?) -> Span {
+  claim if succeeds {
+    result.start == first.day_number() and result.end == (last else first).day_number() + 1
+  }
+
   through = last else first
   if through.is_before(first) { fail error.other("the last date is before the first") }
   Span.through(first, through)
@@ -146,6 +174,9 @@ fn load(path: Path) -> Book { storage.decode(io.read(path)) }
 // Every command that saves goes through here. Runs take turns, and each saves all or nothing.
 fn update<E>(path: Path, change: fn(edit Book) fails E) {
   io.update(path, contents => {
+    // A file that can't be read as a book is never replaced.
+    claim if succeeds and contents is some(saved) { storage.decode(saved) succeeds }
+
     var book = if contents is some(saved) { storage.decode(saved) } else { Book {} }
     change(edit book)
     storage.encode(book)

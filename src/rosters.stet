@@ -34,6 +34,7 @@ pub spec fn Roster.home_unchanged_on(self, day: Int) -> Bool {
 
 pub fn Roster.new(calendar: Calendar) -> Roster {
   claim discovery.reads_back(result.recorded, calendar) and result.changes.is_empty()
+  claim discovery.has_calendar(result.recorded, calendar)
 
   recorded = discovery.compress(calendar)
   earlier = project(calendar, recorded, :earlier)
