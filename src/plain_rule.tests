@@ -1,5 +1,86 @@
-// A slow model of README.md's rule for the roster at a calendar's later end. It works on pictures,
-// and shares no code with the program. For the earlier end, give it the picture backwards.
+// A slow model of the rule in README.md and NOTES.md for a calendar's later end. It works on
+// pictures, and shares no code with the program. For the earlier end, give it the picture
+// backwards.
+
+// Part of a calendar, and the cycle that it follows, as a turn that begins on its first day.
+pub data Stretch { start: Int, end: Int, turn: Text }
+
+fn Stretch.day(self, at: Int) -> u8 { @turn[(at - @start).floor_mod(@turn.size)] }
+
+pub type Reason =
+  | roster
+  | roster_over_cycle  // A longer cycle of 56 days or fewer has four turns, but isn't the routine.
+  | short_cycle        // It is the routine, and outranks the roster.
+  | long_cycle
+  | school
+  | none_fits
+
+// Returns the `size` days after the calendar, and the part of the rule that decided them. The rule
+// speaks of the pieces that store the calendar, so it has to be given those.
+pub fn next_days(picture: Str, stored: [Stretch], size: Int) -> (Text, Reason) {
+  first = max(picture.size - 364, 0)
+  (routine, reason) = routine_of(picture, stored)
+  after = List.filled_by(size, at => picture.size + at)
+  followed = routine
+    else return (
+      after.map(at => picture[first + (at - first) % (picture.size - first)]).utf8_lossy(),
+      reason,
+    )
+
+  if not is_school(picture, followed) {
+    return (after.map(at => followed.day(at)).utf8_lossy(), reason)
+  }
+
+  // A day on which the two years differ is taken from its piece's cycle.
+  var year = List<u8>()
+  for stretch in stored {
+    for at in max(stretch.start, first)..stretch.end {
+      year.push(if picture[at] == picture[at - 364] { picture[at] } else { stretch.day(at) })
+    }
+  }
+
+  (after.map(at => year[(at - first) % 364]).utf8_lossy(), :school)
+}
+
+fn routine_of(picture: Str, stored: [Stretch]) -> (Stretch?, Reason) {
+  first = max(picture.size - 364, 0)
+  var nearest: Stretch? = none
+  for stretch in stored {
+    days = stretch.end - stretch.start
+    is_mixed = stretch.turn.has('H') and stretch.turn.has('.')
+    is_lasting = days >= 2 * stretch.turn.size and (days >= 28 or days == picture.size)
+    if stretch.end > first and is_mixed and is_lasting { nearest = stretch }
+  }
+
+  turn = best_roster(picture) else return (nearest, :none_fits)
+  if any period in 57..=366 { has_four_turns(picture, period) } { return (nearest, :long_cycle) }
+
+  var reason = Reason.roster
+  for period in turn.size + 1..=56 {
+    if not has_four_turns(picture, period) { continue }
+    if nearest?.turn.size == period { return (nearest, :short_cycle) }
+    reason = :roster_over_cycle
+  }
+
+  from_first = turn.repeat(365).last_bytes(picture.size - first)[..turn.size]
+  (Stretch { start: first, end: picture.size, turn: from_first }, reason)
+}
+
+fn is_school(picture: Str, routine: Stretch) -> Bool {
+  if picture.size < 728 { return false }
+
+  year_before = List.filled_by(364, at => picture.size - 728 + at)
+  year_misses = year_before.count(at => picture[at] != picture[at + 364])
+  routine_misses = year_before.count(at => picture[at] != routine.day(at))
+  year_misses < routine_misses
+    and any start in max(routine.start, picture.size - 364)..=routine.end - 28 {
+      week = picture[start..start + 7]
+      week.has('H')
+        and week.has('.')
+        and picture[start..start + 28] == week.repeat(4)
+        and picture[start - 364..start - 336] == week.repeat(4)
+    }
+}
 
 // Returns the turn that would follow the calendar, of the roster that fits best.
 pub fn best_roster(picture: Str) -> Text? {

@@ -1,6 +1,6 @@
 import random
 import ./discovery
-import ./plain_rule
+import ./plain_rule { Reason, Stretch }
 import ./samples {
   calendar_of, flipped, mine, random_size, school, shifts, weekdays, with_leave, worked,
 }
@@ -143,6 +143,119 @@ test "each end follows the roster that fits it best, if there's no longer cycle"
   if any period in turn.size + 1..=366 { plain_rule.has_four_turns(picture, period) } { return }
 
   expect_next(picture, turn)
+}
+
+// Returns a turn with both kinds of day.
+fn drawn_turn(edit rng: random.Rng) -> Text {
+  if rng.below(3) == 0 { return weekdays }
+  ".".repeat(rng.between(1, 14)) + "H".repeat(rng.between(1, 7))
+}
+
+fn drawn_margin(edit rng: random.Rng) -> Int {
+  [0, rng.below(60), rng.below(364), rng.between(330, 400)][rng.below(4)]
+}
+
+// Returns three to five turns of a longer cycle, which is the roster with one spell at home. The
+// roster may come before it and after it, for long enough to push it out of the last 52 weeks.
+fn around_longer_cycle(edit rng: random.Rng) -> Text {
+  turn = drawn_turn(edit rng)
+  longest = [28, 56, 56, 64, 130, 380][rng.below(6)]
+  period = turn.size * max(longest / turn.size - rng.below(2), 2)
+  cycle = with_leave(worked(turn, period), [(rng.below(period), rng.between(1, period / 4 + 2))])
+  (before, after) = (drawn_margin(edit rng), drawn_margin(edit rng))
+  worked(turn, before, start: -before)
+    + worked(cycle, period * rng.between(3, 5) + rng.between(-1, 1))
+    + worked(turn, after)
+}
+
+// Returns a roster that gains a day at home in each few turns, like a nine-day fortnight.
+fn around_extra_day(edit rng: random.Rng) -> Text {
+  turn = drawn_turn(edit rng)
+  cycle = flipped(turn.repeat(rng.between(2, 3)), [0])
+  turn.repeat(rng.between(20, 60))
+    + cycle.repeat(rng.between(4, 7))
+    + worked(turn, [0, rng.below(60)][rng.below(2)])
+}
+
+// Returns about two or three years, whose spells at home may be in the same weeks each year.
+fn around_school(edit rng: random.Rng) -> Text {
+  turn = if rng.below(4) == 0 { drawn_turn(edit rng) } else { copy weekdays }
+  size = [727, 728, rng.between(729, 1100)][rng.below(3)]
+  drift = [0, 1, 2, 6][rng.below(4)]
+  var spells = List<(Int, Int)>()
+  for _ in 0..rng.between(1, 6) {
+    (week, weeks) = (rng.below(52), rng.between(1, 5))
+    for year in 0..4 {
+      spells.push((364 * year + 7 * (week + rng.below(drift + 1)), 7 * weeks))
+    }
+  }
+
+  flipped(
+    with_leave(worked(turn, size), spells),
+    List.filled_by(rng.below(8), _ => rng.below(size)),
+  )
+}
+
+// Returns a calendar that changes roster, near the end or near the edge of its last 52 weeks.
+fn around_new_roster(edit rng: random.Rng) -> Text {
+  (former, turn) = (drawn_turn(edit rng), drawn_turn(edit rng))
+  size = [rng.below(100), rng.between(330, 400)][rng.below(2)]
+  spells = List.filled_by(rng.below(4), _ => (rng.below(size + 1), rng.between(7, 28)))
+  worked(former, rng.between(1, 600)) + with_leave(worked(turn, size), spells)
+}
+
+fn near_a_limit(seed: u64) -> Text {
+  var rng = random.new(seed)
+  match rng.below(7) {
+    0 => disturbed_roster(seed)
+    1 => around_new_roster(edit rng)
+    2 | 3 => around_school(edit rng)
+    4 => around_extra_day(edit rng)
+    else => around_longer_cycle(edit rng)
+  }
+}
+
+// Returns the pieces of a calendar, as they look when facing one of its ends.
+fn stretches(picture: Str, direction: Direction) -> List<Stretch> {
+  var found = List<Stretch>()
+  for piece in discovery.compress(calendar_of(picture)).pieces {
+    (start, end) = (piece.span.start, piece.span.end)
+    (first, step) = if direction is :later { (start, 1) } else { (end - 1, -1) }
+    var turn = ""
+    for at in 0..piece.cycle.period {
+      turn.push(if piece.cycle.is_home(first + step * at) { 'H' } else { '.' })
+    }
+
+    if direction is :later {
+      found.push(Stretch { start, end, turn })
+    } else {
+      found.insert(0, Stretch { start: picture.size - end, end: picture.size - start, turn })
+    }
+  }
+
+  found
+}
+
+// Compares the calendar's later end with the model, and then the earlier end of its mirror image.
+fn expect_whole_rule(picture: Str) -> Reason {
+  (later, reason) = plain_rule.next_days(picture, stretches(picture, :later), 800)
+  expect projected(picture, :later, 800) == later
+
+  mirrored = backwards(picture)
+  (earlier, _) = plain_rule.next_days(picture, stretches(mirrored, :earlier), 800)
+  expect backwards(projected(mirrored, :earlier, 800)) == earlier
+  reason
+}
+
+test "each end follows the whole rule, with longer cycles and school years" (seed: u64) {
+  set_time_limit(120s)
+  _ = expect_whole_rule(near_a_limit(seed))
+}
+
+test "the drawn calendars reach each part of the rule, five times or more" {
+  set_time_limit(120s)
+  reasons = List.filled_by(400, seed => expect_whole_rule(near_a_limit(u64(seed))))
+  expect Reason.all.filter(reason => reasons.count(found => found == reason) < 5) == []
 }
 
 test "the roster with the most days right wins, then the shortest, then the nearest" {
