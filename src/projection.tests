@@ -116,6 +116,45 @@ test "past leave neither shifts a roster nor comes round again" (seed: u64) {
   }
 }
 
+// The gaps are short and long by turns, so the leave can't be part of a cycle of up to 366 days.
+test "nor does leave over two to six years" (seed: u64) {
+  var rng = random.new(seed)
+  pattern = [mine, shifts, "..HH...HH..HHH", "........HHHHHH", "......HHH"][rng.below(5)]
+  size = rng.between(728, 6 * 364)
+  var spells = List<(Int, Int)>(), start = rng.below(200)
+  while start + 28 <= size {
+    spells.push((start, rng.between(7, 28)))
+    start += rng.below(30) + if spells.size % 2 == 0 { 130 } else { 280 }
+  }
+
+  expect_in_step(with_leave(worked(pattern, size), spells), pattern)
+}
+
+test "a weekday job isn't taken for a school, if its leave is never in last year's weeks" (
+  seed: u64,
+) {
+  var rng = random.new(seed), spells = List<(Int, Int)>()
+  years = rng.between(2, 6)
+  for year in 0..years {
+    half = 364 * year + 182 * (year % 2)
+    spells.push((half + rng.below(70), rng.between(7, 14)))
+    spells.push((half + 91 + rng.below(63), rng.between(21, 28)))
+  }
+
+  expect_in_step(with_leave(worked(weekdays, 364 * years), spells), weekdays)
+}
+
+test "a school keeps its holidays, wherever its calendar of two years or more starts and stops" (
+  seed: u64,
+) {
+  var rng = random.new(seed)
+  terms = List.filled_by(rng.between(1, 3), _ => (rng.between(6, 11), rng.between(1, 3)))
+  summer = rng.between(2, 6)
+  year = school(terms + [(52 - terms.sum(term => term.0 + term.1) - summer, summer)])
+  turn = worked(year, 364, start: rng.below(364))
+  expect_in_step(worked(turn, rng.between(728, 6 * 364)), turn)
+}
+
 // Returns a calendar whose roster, leave and odd days may each be a little beyond the rule's limit.
 fn disturbed_roster(seed: u64) -> Text {
   var rng = random.new(seed), days = "", period = 1 + random_size(edit rng, 59)
