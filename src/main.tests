@@ -1,10 +1,11 @@
 // These tests run the real main on a simulated machine.
 import codec
+import random
 import server/scenarios {
   CommandResult, check_all_or_nothing, check_concurrent, read_file, read_file_bytes, run_command,
   write_file,
 }
-import ./samples { flipped, mine, shifts, with_leave, worked, written }
+import ./samples { day_of, flipped, mine, shifts, with_leave, worked, written }
 
 // Sam's calendar ends on 2027-03-28, and Jo's on 2027-03-21.
 fn sam() -> Text { written(flipped(mine.repeat(4), [26]), "2027-01-04") }
@@ -172,6 +173,112 @@ test "a saved book keeps its projections until the calendar is added again" with
   })
 }
 
+// A model of someone whose roster is plain to see, so that their projected days are known too.
+data Person { turn: Text, start: Int, end: Int, swapped: Int, changes: Map<Int, Bool> = Map() }
+
+fn Person.is_usually_home(self, day: Int) -> Bool {
+  (@turn[day.floor_mod(@turn.size)] == 'H') != (day == @swapped)
+}
+
+fn Person.is_home(self, day: Int) -> Bool { @changes.get(day) else @is_usually_home(day) }
+
+fn Person.calendar(self) -> Text {
+  days = List.filled_by(@end - @start, at => if @is_usually_home(@start + at) { "H" } else { "." })
+  written(days.join(""), date_of(@start))
+}
+
+fn date_of(day: Int) -> Text { "{Date.from_day_number(day_of("2027-01-04") + day)}" }
+
+fn is_recorded(people: [Person], day: Int) -> Bool { people.all(one => one.start <= day < one.end) }
+
+fn marked(people: [Person], day: Int) -> Text {
+  date_of(day) + if is_recorded(people, day) { "" } else { " (projected)" }
+}
+
+// Runs one command that changes the book, and does the same to the model.
+fn take_random_step(edit rng: random.Rng, edit people: Map<Text, Person>) {
+  name = ["ann", "bo", "cy"][rng.below(3)]
+  action = if people.has(name) { rng.below(6) } else { 0 }
+  first = rng.between(-20, 130)
+  last = first + rng.below(20)
+  if action == 0 {
+    turn = [mine, shifts, "...HH"][rng.below(3)]
+    start = rng.below(30)
+    var person = Person {
+      turn,
+      start,
+      end: start + rng.between(90, 110),
+      swapped: start + rng.below(20),
+    }
+
+    if people.get(name) is some(was) { person.changes = was.changes }
+    _ = printed("add {name} -", input: person.calendar())
+    people[name] = person
+  } else if action == 1 and people.size > 1 {
+    expect printed("remove {name}") == ""
+    _ = people.swap_remove(name)
+  } else if action == 2 {
+    expect printed("undo {name} {date_of(first)} {date_of(last)}") == ""
+    people[name].changes.retain((day, _) => day < first or day > last)
+  } else {
+    place = if action == 3 { "away" } else { "home" }
+    expect printed("change {name} {place} {date_of(first)} {date_of(last)}") == ""
+    for day in first..=last { people[name].changes[day] = action != 3 }
+  }
+}
+
+// Asks each kind of question about these people, who are chosen by the options in `who`.
+fn expect_answers(edit rng: random.Rng, people: [Person], who: Str) {
+  first = rng.between(-30, 140)
+  last = first + rng.below(100)
+
+  // After day 150 the rosters only repeat, and they're back in step every 840 days.
+  shared = List.filled_by(2000, at => first + at).filter(day => people.all(one => one.is_home(day)))
+
+  total = shared.count(day => day <= last)
+  recorded = shared.count(day => day <= last and is_recorded(people, day))
+  var count = "{total.with_noun("day", "days")} together from {marked(people, first)} to {marked(people, last)}"
+  if not is_recorded(people, first) or not is_recorded(people, last) {
+    count.add(": {recorded} recorded, {total - recorded} projected")
+  }
+
+  expect printed("count {date_of(first)} {date_of(last)}{who}") == "{count}\n"
+
+  n = rng.between(1, 30)
+  expect printed("nth {n} --from {date_of(first)}{who}") == "{marked(people, shared[n - 1])}\n"
+
+  days = rng.between(1, 8)
+  free = run_command("book free --days {days} --from {date_of(first)}{who}")
+  var expected =
+    refused("there's none from {marked(people, first)} to 9999-12-31 (projected)", exit_code: 1)
+  for at, day in reverse shared {
+    if shared.get(at + days - 1) == day + days - 1 {
+      expected = CommandResult {
+        stdout: "{marked(people, day)} to {marked(people, day + days - 1)}\n",
+      }
+    }
+  }
+
+  expect free == expected
+}
+
+test "after any commands, each answer is the one that the calendars give day by day" (seed: u64)
+    with scenarios {
+  set_time_limit(120s)
+  scenarios.run(main, autostart: false, () => {
+    var rng = random.new(seed), people = Map<Text, Person>()
+    for _ in 0..10 { take_random_step(edit rng, edit people) }
+
+    expect_answers(edit rng, people.values(), "")
+    named = people.keys().last_items(rng.between(1, 2))
+    expect_answers(
+      edit rng,
+      named.map(name => people[name]),
+      named.map(name => " --who {name}").join(""),
+    )
+  })
+}
+
 test "a search starts today, unless it's given a date" with scenarios {
   with_book(() => {
     today = time.date(Clock.now())
@@ -239,5 +346,18 @@ test "a reader sees the book before a change or after it" with scenarios {
 }
 
 test "whatever fails, the book is the old one or the new one" with scenarios {
-  with_book(() => check_all_or_nothing("book add sam jo.txt", reads: ["book days sam"]))
+  set_time_limit(120s)
+  writer = each(Writer.all)
+  with_book(() => {
+    _ = printed("change sam away 2027-01-05")  // This gives `undo` something to take back.
+    check_all_or_nothing(writer.arguments, reads: ["book days sam", "book cycles"])
+  })
+}
+
+test "two commands that both start a book lose neither calendar" with scenarios {
+  with_book(() => check_concurrent("new add sam sam.txt", "new add jo jo.txt"))
+}
+
+test "whatever fails, a new book is whole or isn't there" with scenarios {
+  with_book(() => check_all_or_nothing("new add jo jo.txt", reads: ["new days jo"]))
 }
