@@ -1,3 +1,4 @@
+import random
 import ./samples { calendar_of, day_of }
 
 fn message(text: Str) -> Text {
@@ -19,6 +20,27 @@ test "a calendar is read as it was written" (first: Bool, rest: List<Bool>, star
   }
 
   expect parse(text) == calendar_of(picture, start)
+}
+
+// The claims on `parse` say what an accepted calendar holds, but not that a good one is accepted.
+test "a calendar is accepted however it's laid out" (seed: u64, start: i16) {
+  var rng = random.new(seed), text = "", picture = ""
+  gaps = [" ", ",", "\t", " ,\t "]
+  endings = ["\n", "\r\n", ",\n", "# home\n", " #2027-01-04 away\r\n", "\n\n", "\n # away\n"]
+  for _ in 0..rng.between(1, 20) {
+    if rng.below(4) == 0 { text.add(gaps[rng.below(gaps.size)]) }
+    text.add("{Date.from_day_number(start + picture.size)}")
+    for _ in 0..rng.between(1, 10) {
+      (word, day) = [("home", "H"), ("away", ".")][rng.below(2)]
+      text.add(gaps[rng.below(gaps.size)] + word)
+      picture.add(day)
+    }
+
+    text.add(endings[rng.below(endings.size)])
+  }
+
+  expect parse(text) == calendar_of(picture, start)
+  expect parse(text.trim_end()) == calendar_of(picture, start)
 }
 
 test "a mistake is reported with its line" {

@@ -52,3 +52,26 @@ test "an impossible roster is refused, whatever its checksum" {
 
   expect unpack_roster(saved) is none
 }
+
+// Only a checksum that's right gets a damaged book as far as the unpacking.
+test "with any byte wrong and its checksum mended, a book is refused or can be used" {
+  var roster = Roster(calendar_of(flipped(mine.repeat(9), [3, 50]) + "H.".repeat(40)))
+  roster.change(Span { start: 5, end: 7 }, true)
+  contents = encode(book_of(roster))
+  for at in 0..contents.size - 4 {
+    for byte in [0, 1, 0x17, 0x18, 0x1a, 0x3a, 0x7f, 0xff, contents[at] ^ 1] {
+      var damaged = copy contents[..contents.size - 4]
+      damaged[at] = byte
+      damaged.put_le32(crc.crc32c(0, damaged))
+      book = decode(damaged) catch Damaged {} { continue }
+      expect encode(decode(encode(book))) == encode(book)
+      for _, loaded in book.people { expect loaded.timeline(all_dates).span() == all_dates }
+    }
+  }
+}
+
+test "people keep their order" {
+  names: List<Text> = ["sam", "Zoë", "al"]
+  book = Book { people: Map.of(names, name => (name, miner())) }
+  expect decode(encode(book)).people.keys() == names
+}
