@@ -326,3 +326,26 @@ test "the longest cycle that's discovered outranks a roster too" {
   long = with_leave("...HHH".repeat(61), [(30, 15), (132, 21), (204, 15), (300, 27)])
   expect_next(long.repeat(4), long)
 }
+
+test "a former cycle that just reaches into the 52 weeks outranks a roster from 57 days on" {
+  recent = with_leave(shifts.repeat(44), [(144, 12), (240, 12), (336, 12)])
+  expect_next((".".repeat(28) + "H".repeat(28)).repeat(4) + recent, shifts)
+  expect expect_whole_rule((".".repeat(29) + "H".repeat(28)).repeat(4) + recent) == :long_cycle
+}
+
+test "a shared term is four whole weeks, and may be the last four" {
+  this_year = with_leave(weekdays.repeat(52), [(70, 21)])
+  swaps = List.filled_by(16, at => 21 * at + 2)
+  expect_next(flipped(this_year, swaps + [335]) + this_year, this_year)
+  expect_next(flipped(this_year, swaps + [336]) + this_year, weekdays)
+}
+
+test "four weeks all away aren't a term, even with the same leave each year" {
+  turn = ".".repeat(28) + "H".repeat(24)
+  expect_next(with_leave(turn.repeat(7), [(104, 14)]).repeat(2), turn)
+}
+
+test "where no roster fits, two turns are enough for a routine" {
+  turn = List.filled_by(200, at => if at * at % 211 < 100 { "H" } else { "." }).join("")
+  expect_next(turn.repeat(2), turn)
+}
