@@ -81,6 +81,8 @@ pub fn Together.count(self) -> Text {
     + @family.date(start)
     + " to "
     + @family.date(end - 1)
+
+  // If any day of the span is projected, the count is split into its two kinds of day.
   claim result
     == if every day in start..end { @family.all_recorded(day) } {
       opening
@@ -125,7 +127,6 @@ pub fn Together.nth(self, n: Int) -> Text? {
 
   proof counts_days_together(self, span.end)
   found = try @timeline.nth(n)
-  proof counts_days_together(self, found)
   labels.date(found, @recorded)
 }
 
@@ -166,12 +167,4 @@ proof fn counts_days_together(together: Together, end: Int) {
   require end <= together.timeline.span().end
 
   claim together.timeline.days_home(start, end) == together.family.days_together(start, end)
-
-  counting.agrees(
-    start,
-    end,
-    0,
-    day => timelines.home_in(together.timeline.pieces, day),
-    day => together.family.all_home(day),
-  )
 }

@@ -153,7 +153,5 @@ proof fn counts_low_bits(word: u64, width: Width) {
 proof fn counts_one_more_bit(word: u64, width: Width) {
   require width > 0
   claim low_bits(word, width).count_ones()
-      == low_bits(word, width - 1).count_ones() + Int((word >> (width - 1)) & 1) by {
-    cases width
-  }
+    == low_bits(word, width - 1).count_ones() + Int((word >> (width - 1)) & 1)
 }

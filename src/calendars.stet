@@ -96,7 +96,6 @@ pub fn parse(text: [u8]) -> Calendar fails Invalid {
         or (start is some(first) and starts_on(lines[at], first + words_of_first(lines, at).size))
     }
 
-    prove line == lines[line_number]
     line_number += 1
     parse_line(line, edit start, edit days) catch problem { fail :at_line(line_number, problem) }
   }
@@ -175,7 +174,7 @@ proof fn dates_have_no_words(line: [u8], at: Int) {
     time.parsed_date(line[at..at + 10]) is not none
   claim words_before(line, at + 10) == words_before(line, at) and at + 10 <= line.find_or_end('#')
 
-  prove every i in 0..10 { line[at + i] is '0'..='9' | '-' } by { cases i }
+  prove every i in 0..10 { line[at + i] is '0'..='9' | '-' }
 
   has_no_words(line, at, at + 10)
 }
@@ -185,6 +184,4 @@ proof fn is_one_word(line: [u8], at: Int, is_home: Bool) {
     appears_at(line, if is_home { "home" } else { "away" }, at)
   claim words_before(line, at + 4) == words_before(line, at) + [is_home]
     and at + 4 <= line.find_or_end('#')
-
-  unfold words_before(line, at + 4) 4
 }

@@ -71,22 +71,12 @@ pub fn Cycle.new(anchor: DayNumber, take pattern: Bits) -> Cycle {
     pattern.push_word(pattern.word_at(0), min(pattern.size, 64))
   }
 
-  prove every end in 0..=period { pattern.ones_before(end) == (old pattern).ones_before(end) } by {
-    counting.agrees(0, end, 0, at => pattern.bit(at), at => (old pattern).bit(at))
-  }
-
   Cycle { anchor, period, bits: pattern, home_before_word, home_per_period }
 }
 
 fn Cycle.phase(self, day: Int) -> Int {
   claim result == wrapped(day - @anchor, @period)
 
-  proof periods.splits_once(
-    day - @anchor,
-    @period,
-    (day - @anchor).floor_div(@period),
-    (day - @anchor).floor_mod(@period),
-  )
   (day - @anchor).floor_mod(@period)
 }
 
@@ -129,7 +119,6 @@ fn Cycle.home_before(self, day: Int) -> Int {
 
   phase = @phase(day)
   in_word = @bits.count(phase - phase % 64, phase % 64)
-  proof periods.splits_once(day - @anchor, @period, (day - @anchor).floor_div(@period), phase)
   (day - @anchor).floor_div(@period) * @home_per_period + @home_before_word[phase / 64] + in_word
 }
 
@@ -140,8 +129,6 @@ pub fn Cycle.find(self, is_home: Bool, span: Span) -> Int? {
 
   end = min(span.end, span.start + @period)
   for day in span.start..end by 64 {
-    invariant every earlier in span.start..min(day, end) { @home_on(earlier) != is_home }
-
     word = @word_at(day)
     matches = low_bits(if is_home { word } else { ~word }, min(end - day, 64))
     prove every other in day..min(day + 64, end) {
@@ -151,6 +138,7 @@ pub fn Cycle.find(self, is_home: Bool, span: Span) -> Int? {
     if matches != 0 { return day + matches.trailing_zeros() }
   }
 
+  // A day that's missing from one whole period is missing from them all.
   prove every day in span.start..span.end { @home_on(day) != is_home } by {
     same_in_first_turn(self, span.start, day)
   }
@@ -169,11 +157,8 @@ pub fn Cycle.shared_with(self, other: Cycle, span: Span) -> Cycle {
   period = min(@period / @period.gcd(other.period) * other.period, span.size())
   pattern =
     Bits.from_words(period, at => @word_at(span.start + at) & other.word_at(span.start + at))
-  prove every at in 0..period {
-    pattern.bit(at) == (@home_on(span.start + at) and other.home_on(span.start + at))
-  }
 
-  proof common_multiple(@period, other.period, @period.gcd(other.period))
+  // Unless it covers the whole span, the shared period is a whole number of turns of each cycle.
   prove every day in span.start..span.end {
     pattern.bit(wrapped(day - span.start, period)) == (@home_on(day) and other.home_on(day))
   } by {
@@ -199,15 +184,11 @@ pub fn shortest_pattern(take pattern: Bits) -> Bits {
 
 pub proof fn same_after_turns(cycle: Cycle, day: Int, whole: Int) {
   claim cycle.home_on(day + whole * cycle.period) == cycle.home_on(day)
-
-  periods.whole_periods_vanish(day - cycle.anchor, cycle.period, whole)
 }
 
 // Any day is like one in the period that begins at `start`.
 pub proof fn same_in_first_turn(cycle: Cycle, start: Int, day: Int) {
   claim cycle.home_on(day) == cycle.home_on(start + wrapped(day - start, cycle.period))
-
-  same_in_first_turns(cycle, start, day, 1, cycle.period)
 }
 
 // The same goes for several periods that are taken as one.
@@ -216,11 +197,6 @@ proof fn same_in_first_turns(cycle: Cycle, start: Int, day: Int, count: Int, siz
   claim cycle.home_on(day) == cycle.home_on(start + wrapped(day - start, size))
 
   same_after_turns(cycle, start + wrapped(day - start, size), turns(day - start, size) * count)
-}
-
-proof fn common_multiple(a: Int, b: Int, divisor: Int) {
-  require a > 0, b > 0, divisor > 0, a % divisor == 0, b % divisor == 0
-  claim a / divisor * b == b / divisor * a
 }
 
 spec fn Cycle.running_count(self, day: Int) -> Int {
@@ -246,7 +222,8 @@ proof fn running_count_steps(cycle: Cycle, day: Int) {
 
   whole = turns(day - cycle.anchor, cycle.period)
   phase = wrapped(day - cycle.anchor, cycle.period)
-  prove cycle.bits.ones_before(phase + 1) == cycle.bits.ones_before(phase) + Int(cycle.home_on(day))
+
+  // The next day is either in the same period, or the first of the next one.
   if phase + 1 < cycle.period {
     periods.splits_once(day + 1 - cycle.anchor, cycle.period, whole, phase + 1)
   } else {

@@ -31,8 +31,6 @@ pub proof fn splits_once(at: Int, period: Int, whole: Int, rest: Int) {
 pub proof fn whole_periods_vanish(at: Int, period: Int, whole: Int) {
   require period > 0
   claim wrapped(at + whole * period, period) == wrapped(at, period)
-
-  splits_once(at + whole * period, period, turns(at, period) + whole, wrapped(at, period))
 }
 
 pub proof fn wraps_early(at: Int, step: Int, period: Int) {

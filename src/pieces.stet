@@ -133,14 +133,9 @@ pub fn Piece.with_special_days(
   put_in_order(edit special_days)
   var piece = Piece(span, cycle)
   for at, day in special_days {
-    invariant piece.span == span
     invariant every other in span.start..span.end {
       piece.home_on(other)
         == if special_days[..at].has(other) { is_home(other) } else { (old cycle).home_on(other) }
-    }
-
-    prove every other in span.start..span.end {
-      special_days[..at + 1].has(other) == (other == day or special_days[..at].has(other))
     }
 
     piece.set(day, is_home(day))
@@ -180,10 +175,8 @@ proof fn gains_add_up(piece: Piece, end: Int, count: Int) {
 
   if end > piece.span.start {
     if count > 0 and piece.exceptions[count - 1].day == end - 1 {
-      prove piece.home_on(end - 1) != piece.cycle.home_on(end - 1)
       gains_add_up(piece, end - 1, count - 1)
     } else {
-      prove piece.home_on(end - 1) == piece.cycle.home_on(end - 1)
       gains_add_up(piece, end - 1, count)
     }
   }

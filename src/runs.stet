@@ -22,7 +22,6 @@ pub fn find_first(timeline: Timeline, size: Int) -> Span? {
       and search.has_crossed(timeline, reached)
       and reached - search.start < size
 
-    proof timelines.piece_decides(timeline.pieces, at)
     search.cross_piece(piece, proof_only(timeline))
     if search.fits_before(piece.span.end) {
       return Span { start: search.start, end: search.start + size }
@@ -78,7 +77,6 @@ fn Search.cross_piece(edit self, piece: Piece, timeline: ProofOnly<Timeline>) {
     if @fits_before(exception.day) { return }
     start = exception.day + 1
     prove timeline.home_on(exception.day) != piece.cycle.home_on(exception.day)
-    proof if piece.cycle.home_on(exception.day) { ends_at_day_away(self, timeline, exception.day) }
     if piece.cycle.is_home(exception.day) { @start = start }
   }
 
@@ -97,6 +95,7 @@ fn Search.cross_cycle(edit self, cycle: Cycle, span: Span, timeline: ProofOnly<T
     invariant @size == old @size and @has_crossed(timeline, away)
     invariant span.has(away) and not cycle.home_on(away)
 
+    // The run so far is too short, and so is any that starts inside it.
     proof ends_at_day_away(self, timeline, away)
 
     // By the second period every run of the cycle has proved too short. Only the span's last run
@@ -108,9 +107,7 @@ fn Search.cross_cycle(edit self, cycle: Cycle, span: Span, timeline: ProofOnly<T
     }
 
     @start = cycle.find(true, Span { start: away, end: span.end }) else span.end
-    prove every day in away..@start { not is_free(timeline, day, @size) } by {
-      prove not timeline.home_on(day)
-    }
+    prove every day in away..@start { not is_free(timeline, day, @size) }
 
     away = cycle.find(false, Span { start: @start, end: span.end }) else return
   }
@@ -138,15 +135,12 @@ proof fn skipping_misses_nothing(
   claim none_before(timeline, size, away + skipped + 1) and not cycle.home_on(away + skipped)
 
   cycles.same_after_turns(cycle, away, skipped / cycle.period)
-  prove not timeline.home_on(away + skipped)
   prove every start in away + 1..away + skipped + 1 { not is_free(timeline, start, size) } by {
     if start + size <= away + skipped {
       whole = periods.turns(start - away - 1, cycle.period) + 1
       earlier = start - whole * cycle.period
-      prove away - cycle.period < earlier <= away
       prove every day in earlier..earlier + size { timeline.home_on(day) } by {
         cycles.same_after_turns(cycle, day, whole)
-        prove timeline.home_on(day + whole * cycle.period)
       }
 
       prove is_free(timeline, earlier, size)

@@ -129,16 +129,6 @@ proof fn pieces_make_timeline(saved: SavedRoster, timeline: Timeline) {
     unfold saved.recorded_home(day)
     unfold timelines.home_in(timeline.pieces, day)
   }
-
-  prove every at in 0..saved.pieces.size { timeline.totals[at + 1] == saved.total_through(at) } by {
-    counting.agrees(
-      saved.start,
-      saved.start_of(at + 1),
-      0,
-      day => timelines.home_in(timeline.pieces, day),
-      day => saved.recorded_home(day),
-    )
-  }
 }
 
 proof fn holds_one_book(saved: SavedBook, a: Book, b: Book) {

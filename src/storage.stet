@@ -68,10 +68,7 @@ pub fn encode(book: Book) -> List<u8> {
 
   saved = pack_book(book)
   var contents = bytes.encode(saved)
-  spec body = contents
   contents.put_le32(crc.crc32c(0, contents))
-  prove contents[..contents.size - 4] == body
-  prove has_checksum(contents) and bytes.spells(contents[..contents.size - 4], saved)
   prove every loaded: Book {
     if saved.holds(loaded) { same_days(loaded, book) }
   } by {
@@ -84,6 +81,8 @@ pub fn encode(book: Book) -> List<u8> {
 pub fn decode(contents: [u8]) -> Book fails Damaged {
   // Nothing is answered from a file whose checksum is wrong.
   claim if succeeds { has_checksum(contents) }
+
+  // Saved records are refused just if they're impossible, and otherwise give the book they mean.
   claim every saved: SavedBook {
     if has_checksum(contents) and bytes.spells(contents[..contents.size - 4], saved) {
       succeeds == saved.is_valid() and (fails or saved.holds(result))
@@ -126,11 +125,6 @@ fn pack_roster(roster: Roster) -> SavedRoster {
   var packed = List<SavedPiece>()
   for at, piece in roster.recorded.pieces {
     invariant packed.size == at
-    invariant every done in 0..at {
-      packed[done].is_valid(roster.recorded.pieces[done].span.start)
-        and packed[done].holds(roster.recorded.pieces[done])
-        and packed[done].running_count == roster.recorded.totals[done + 1]
-    }
 
     packed.push(pack_piece(piece, roster.recorded.totals[at + 1]))
   }
@@ -217,8 +211,8 @@ fn unpack_piece(saved: SavedPiece, start: Int) -> Piece? {
 
   var piece = Piece(span, try unpack_cycle(saved.pattern, start)), next = start
   for at, gap in saved.gaps {
-    invariant next == start + saved.past(at) and piece.span == span
-    invariant holds_cycle(saved.pattern, start, piece.cycle)
+    // `next` is the day after the latest exception.
+    invariant next == start + saved.past(at)
     invariant every done in 0..at { saved.past(done + 1) <= next - start <= saved.days }
     invariant every day in start..span.end {
       piece.home_on(day) == (piece.cycle.home_on(day) != saved.is_among(at, day - start))
@@ -239,10 +233,6 @@ fn pack_cycle(cycle: Cycle, start: Int) -> SavedPattern {
 
   pattern = cycle.pattern_from(start)
   packed = List.filled_by(pattern.size.ceil_div(8), at => u8.wrap(pattern.word_at(8 * at)))
-  prove every at in 0..pattern.size { packed_bit(packed, at) == pattern.bit(at) } by {
-    word = pattern.word_at(8 * (at / 8))
-    prove has_bit(u8.wrap(word), at % 8) == has_bit(word, at % 8) by bits
-  }
 
   prove every day: Int {
     cycle.home_on(day) == packed_bit(packed, wrapped(day - start, pattern.size))

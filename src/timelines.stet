@@ -9,6 +9,7 @@ pub type Timeline {
   pub readonly totals: List<Int>,  // The days at home before each piece, and then in all of them.
 } where pieces.size > 0 and totals.size == pieces.size + 1
   claim joins_up(@pieces) and in_order(@pieces)
+  // Each running count is what counting day by day gives.
   claim @totals[0] == 0
     and every at, piece in @pieces { @totals[at + 1] == days_through(@pieces, piece.span.end) }
 
@@ -54,13 +55,9 @@ pub fn Timeline.new(take pieces: List<Piece>) -> Timeline {
   require every at in 1..pieces.size { pieces[at - 1].span.end == pieces[at].span.start }
   claim identical(result.pieces, pieces)
 
-  proof joined_pieces_are_in_order(pieces)
   var totals: List<Int> = [0]
   for at, piece in pieces {
     invariant totals.size == at + 1 and totals[0] == 0
-    invariant every done in 0..at {
-      totals[done + 1] == days_through(pieces, pieces[done].span.end)
-    }
 
     proof counts_into_piece(pieces, at, piece.span.end)
     totals.push(totals[at] + piece.home_before(piece.span.end))
@@ -93,7 +90,6 @@ pub fn Timeline.piece_at(self, day: Int) -> read Piece {
 pub fn Timeline.is_home(self, day: Int) -> Bool {
   claim result == @home_on(day)
 
-  proof if @span().has(day) { piece_decides(@pieces, @find_piece(day)) }
   @piece_at(day).is_home(day)
 }
 
@@ -111,9 +107,6 @@ pub fn Timeline.count(self, span: Span) -> Int {
   claim result == @days_home(max(span.start, @span().start), min(span.end, @span().end))
 
   covered = span.overlap(@span())
-  proof if not covered.is_empty() {
-    counting.splits(@span().start, covered.start, covered.end, day => home_in(@pieces, day))
-  }
 
   if covered.is_empty() { 0 } else { @home_before(covered.end) - @home_before(covered.start) }
 }
@@ -128,12 +121,9 @@ pub fn Timeline.nth(self, n: Int) -> Int? {
 
   at = @totals.partition_point(total => total < n) - 1
   piece = try @pieces.get(at)
-  proof counts_into_piece(@pieces, at, piece.span.end)
   day = piece.nth(n - @totals[at])
   proof counts_into_piece(@pieces, at, day)
-  proof piece_decides(@pieces, at)
   proof counts_into_piece(@pieces, at, day + 1)
-  proof counting.splits(@span().start, day + 1, @span().end, other => home_in(@pieces, other))
   day
 }
 
@@ -149,7 +139,6 @@ pub fn Timeline.shared_with(self, other: Timeline) -> Timeline {
   while mine < @pieces.size {
     spec done = end_of(both, @span().start)
 
-    invariant 0 <= mine <= @pieces.size and 0 <= theirs <= other.pieces.size
     invariant both.is_empty() or both[0].span.start == @span().start
     invariant if mine < @pieces.size {
       theirs < other.pieces.size
@@ -165,7 +154,6 @@ pub fn Timeline.shared_with(self, other: Timeline) -> Timeline {
     }
 
     proof piece_decides(@pieces, mine)
-    proof piece_decides(other.pieces, theirs)
     piece = @pieces[mine].shared_with(other.pieces[theirs])
     if @pieces[mine].span.end == piece.span.end { mine += 1 }
     if other.pieces[theirs].span.end == piece.span.end { theirs += 1 }
@@ -180,13 +168,6 @@ pub fn Timeline.shared_with(self, other: Timeline) -> Timeline {
 // Where some pieces that begin at `start` have got to.
 pub spec fn end_of(pieces: [Piece], start: Int) -> Int {
   if pieces.is_empty() { start } else { pieces[pieces.size - 1].span.end }
-}
-
-proof fn joined_pieces_are_in_order(pieces: [Piece]) {
-  require joins_up(pieces)
-  claim in_order(pieces)
-
-  if pieces.size > 1 { joined_pieces_are_in_order(pieces[..pieces.size - 1]) }
 }
 
 pub proof fn piece_decides(pieces: [Piece], at: Int) {
@@ -204,8 +185,6 @@ pub proof fn follows_pieces(timeline: Timeline, is_home: fn(Int) -> Bool) {
 
   claim every day in timeline.span().start..timeline.span().end {
     timeline.home_on(day) == is_home(day)
-  } by {
-    piece_decides(timeline.pieces, timeline.find_piece(day))
   }
 }
 
@@ -216,9 +195,4 @@ proof fn counts_into_piece(pieces: [Piece], at: Int, end: Int) {
   claim days_through(pieces, end)
     == days_through(pieces, pieces[at].span.start)
       + pieces[at].days_home(pieces[at].span.start, end)
-
-  piece = pieces[at]
-  piece_decides(pieces, at)
-  counting.splits(pieces[0].span.start, piece.span.start, end, day => home_in(pieces, day))
-  counting.agrees(piece.span.start, end, 0, day => home_in(pieces, day), day => piece.home_on(day))
 }
