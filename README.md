@@ -93,22 +93,37 @@ calendar of ten thousand years is added in 1 to 3 s, and a question about four o
 
 ## What's proved and what isn't
 **Proved**
-- When one person's day is looked up, a one-time change wins, and a projection never stands in for
-  a recorded day.
-- Changing or undoing a span touches nothing else in that person's roster. Adding a calendar keeps
-  their changes, and leaves everyone else alone.
-- A shared answer takes a day as recorded exactly when it's in the calendar of everyone asked about,
-  and the function that writes dates marks every other day as projected. That each answer uses that
-  function is only tested.
-- The two operations that cut bits out of words are right for every word.
+- **The answers** (src/answers.stet). The text of a `count`, an `nth` or a `free` is what you'd get
+  by going through the people's rosters day by day, with their changes and projections. No day is
+  called shared when one of them is away, and a search gives the first match, or none only if there
+  is none. That covers combining cycles, the running counts and skipping whole periods.
+- **The marks.** Each date in those answers is marked as projected just if it's outside the calendar
+  of someone who was asked about, and a count is split by the same rule. A line of `days` has that
+  day's place and the right marks.
+- **Changes.** A one-time change wins, both for one person's day and in a shared answer, and a
+  projection never stands in for a recorded day. Changing or undoing a span touches no other day.
+- **The book** (src/books.stet). Adding, changing or removing someone leaves everyone else alone. A
+  new calendar brings its own projections, and keeps that person's changes.
+- **Parsing** (src/calendars.stet). An accepted calendar has a day for each `home` and `away` outside
+  its comments, in order, and no other day. Each line's first word falls on that line's date.
+- **Saving** (src/storage.stet). The bytes that are made for a book are never refused, and load as
+  the same people, calendars, projections and changes. Bytes with a wrong checksum are refused.
+- **Files** (src/main.stet). Only one function writes, and it never replaces a file that it couldn't
+  read as a book. A question never calls it, and nor does an `add` whose calendar is refused.
+
+The proofs are about calls that return, so they don't rule out a panic or an endless loop. They
+assume the claims of Stet's own library, such as those on dates and on its binary format.
 
 **Checked on every `add`:** each day of the compressed calendar is the day that was parsed, or else
 nothing is saved. **Checked on every read of a book:** its checksum and its running counts.
 
 **Only tested**
-- `count`, `nth` and `free`, including their use of one-time changes, against a day-by-day model on
-  generated calendars and on ten thousand years.
-- Parsing a calendar, saving and loading a book, and refusing a damaged one.
-- Which cycles are discovered and projected. The choice of a fitting roster is compared with a slow
-  model of the rule, and rosters are tried with leave drawn at random.
+- Which cycles are discovered and projected, and so the rule about leave. Each end is compared with
+  a slow model of the whole rule, which is given the pieces that were discovered, on calendars that
+  are drawn near its limits. Rosters with drawn leave, and schools, are tried for up to six years.
+- That each command hands its arguments to the proved functions, and prints or saves their result.
+  Drawn sessions are compared with a day-by-day model, and so are ten thousand years.
+- That a well-formed calendar is accepted, and the messages for one that isn't.
+- What `add` and `cycles` print, including their marks, and the order of the people.
+- That the checksum notices a flipped bit or a lost ending.
 - That a crash or two commands at once lose nothing, in simulation.
