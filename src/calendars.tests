@@ -61,3 +61,8 @@ test "the first and last dates" {
   expect message(each("0000-01-01 home", "9999-12-31 home")) == "accepted"
   expect message("9999-12-31 home home") == "line 1: there's no date after 9999-12-31"
 }
+
+test "a blank cell doesn't move the days after it" {
+  expect message(each("2027-01-04,away,away,,away,away,home,home", "2027-01-04\t\t\taway\thome"))
+    == "line 1: expected home or away for each day"
+}
