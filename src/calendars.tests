@@ -66,3 +66,28 @@ test "a blank cell doesn't move the days after it" {
   expect message(each("2027-01-04,away,away,,away,away,home,home", "2027-01-04\t\t\taway\thome"))
     == "line 1: expected home or away for each day"
 }
+
+// Expects the text to be refused, or else to give just the days that were entered, on their dates.
+fn expect_no_misreading(text: Str, entered: Map<Int, Bool>) {
+  calendar = parse(text) catch _ { return }
+  days = List.filled_by(calendar.days.size, at => calendar.start + at)
+  expect Map.of(days, day => (day, calendar.is_home(day))) == entered
+}
+
+test "each cell of a spreadsheet keeps its column's date, whichever are blank" (seed: u64) {
+  var rng = random.new(seed), text = "", entered = Map<Int, Bool>()
+  gap = [",", "\t", ", ", " ,\t "][rng.below(4)]
+  columns = rng.between(1, 7)
+  for row in 0..rng.between(1, 3) {
+    text.add("{Date.from_day_number(row * columns)}")
+    for day in row * columns..(row + 1) * columns {
+      cell = ["home", "away", "home", "away", "", " "][rng.below(6)]
+      text.add(gap + cell)
+      if not cell.is_blank() { entered[day] = cell == "home" }
+    }
+
+    text.add("\n")
+  }
+
+  expect_no_misreading(text, entered)
+}
