@@ -28,7 +28,7 @@ miner, a shift worker and a school, which make a book of about 400 bytes.
 ## Calendars
 A line has a date, and then `home` or `away` for that day and for as many of the next ones as you
 like. Spaces, tabs or commas separate them, and `#` starts a comment. The days have to be in order,
-with none left out.
+with none left out, so a blank cell (two commas or two tabs) before a word is refused.
 
     2027-01-04,away
     2027-01-05 away away home   # the 5th, 6th and 7th

@@ -128,6 +128,7 @@ fn parse_line(line: [u8], edit start: Int?, edit days: Bits) fails Problem {
     invariant 0 <= at <= line.find_or_end('#')
       and is_extended(old days, days, words_before(line, at))
 
+    if follows_blank_cell(line, at) { fail :bad_word }
     is_home = line[at..].starts_with("home")
     if not is_home and not line[at..].starts_with("away") { fail :bad_word }
     proof is_one_word(line, at, is_home)
@@ -139,6 +140,13 @@ fn parse_line(line: [u8], edit start: Int?, edit days: Bits) fails Problem {
 }
 
 fn is_finished(line: [u8], at: Int) -> Bool { at == line.size or line[at] == '#' }
+
+// Two commas or two tabs enclose a day that was left out. Skipping it would move the later days.
+fn follows_blank_cell(line: [u8], at: Int) -> Bool {
+  previous = line[..at].find_last_where(byte => not separators.has(byte)) else return false
+  gap = line[previous + 1..at]
+  gap.count(byte => byte == ',') > 1 or gap.count(byte => byte == '\t') > 1
+}
 
 // Returns where the next field starts, or none if the one before doesn't stop at `end`.
 fn next_field(line: [u8], end: Int) -> Int? {
