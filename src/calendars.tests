@@ -91,3 +91,8 @@ test "each cell of a spreadsheet keeps its column's date, whichever are blank" (
 
   expect_no_misreading(text, entered)
 }
+
+test "a comment doesn't swallow the lines after a bare CR" {
+  expect message("2027-01-01 home # New Year\r2027-01-02 away\r2027-01-03 away\r")
+    == "line 1: a line has to end with LF or CR LF, not CR alone"
+}
