@@ -96,3 +96,16 @@ test "a comment doesn't swallow the lines after a bare CR" {
   expect message("2027-01-01 home # New Year\r2027-01-02 away\r2027-01-03 away\r")
     == "line 1: a line has to end with LF or CR LF, not CR alone"
 }
+
+test "no line is dropped, however the lines end" (seed: u64) {
+  var rng = random.new(seed), text = "", entered = Map<Int, Bool>()
+  endings = ["\n", "\r\n", "\r", "\r\r\n", "\n\r"]
+  for day in 0..rng.between(1, 4) {
+    if rng.below(4) == 0 { text.add("# heading" + endings[rng.below(endings.size)]) }
+    entered[day] = rng.below(2) == 0
+    text.add("{Date.from_day_number(day)} {if entered[day] { "home" } else { "away" }}")
+    text.add(["", "#", " # swap"][rng.below(3)] + endings[rng.below(endings.size)])
+  }
+
+  expect_no_misreading(text, entered)
+}
