@@ -21,6 +21,7 @@
    round again.
 
 ## Other rules
+- A calendar's lines end with LF or CR LF. Lines that are separated by CR alone are refused.
 - Cycles of up to 366 days are discovered. Days with no pattern are kept as plain bits.
 - A spell of leave is a whole run of days at home, including the rostered ones. If there are more
   than four, those with the fewest days wrong count toward the six other days.

@@ -18,7 +18,14 @@ pub fn Calendar.is_home(self, day: Int) -> Bool { @days.has(day - @start) }
 // Returns the 64 days from `day` on, with zeros for those past the end.
 pub inline fn Calendar.word_at(self, day: Int) -> u64 { @days.word_at(day - @start) }
 
-pub type Problem = bad_date | bad_word | missing_day(Date) | out_of_order(Date) | past_last_date
+pub type Problem =
+  | bad_date
+  | bad_word
+  | bad_ending
+  | missing_day(Date)
+  | out_of_order(Date)
+  | past_last_date
+
 pub type Invalid = empty | at_line(Int, Problem)
 
 pub Invalid is Shown {
@@ -27,6 +34,7 @@ pub Invalid is Shown {
     match problem {
       :bad_date => "line {number}: expected a date, such as 2027-01-04"
       :bad_word => "line {number}: expected home or away for each day"
+      :bad_ending => "line {number}: a line has to end with LF or CR LF, not CR alone"
       :missing_day(date) => "line {number}: {date} has to come next"
       :out_of_order(date) => "line {number}: {date} is repeated or out of order"
       :past_last_date => "line {number}: there's no date after 9999-12-31"
@@ -109,6 +117,9 @@ fn parse_line(line: [u8], edit start: Int?, edit days: Bits) fails Problem {
   claim if succeeds and not words(line).is_empty() {
     start is some(first) and starts_on(line, first + old days.size)
   }
+
+  // A comment that ran on past a CR would hide the lines after it.
+  if line[line.find_or_end('#')..].trim_end().has('\r') { fail :bad_ending }
 
   var at = line.skip(0, separators)
   proof has_no_words(line, 0, at)
