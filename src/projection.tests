@@ -349,3 +349,15 @@ test "where no roster fits, two turns are enough for a routine" {
   turn = List.filled_by(200, at => if at * at % 211 < 100 { "H" } else { "." }).join("")
   expect_next(turn.repeat(2), turn)
 }
+
+// Two years at school, with too many public holidays for a roster to fit.
+fn years_with_days_off() -> Text {
+  public_holidays = [14, 56, 86, 101, 154, 182, 287]
+  flipped(school([(17, 2), (13, 1), (10, 9)]), public_holidays)
+    + flipped(school([(18, 2), (11, 1), (10, 10)]), public_holidays)
+}
+
+test "a school keeps its summer though its calendar stops in a term with a day off" {
+  picture = years_with_days_off() + flipped(weekdays.repeat(6), [14])
+  expect projected(picture, :later, 364 - 42).ends_with("H".repeat(63))
+}
