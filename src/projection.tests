@@ -361,3 +361,36 @@ test "a school keeps its summer though its calendar stops in a term with a day o
   picture = years_with_days_off() + flipped(weekdays.repeat(6), [14])
   expect projected(picture, :later, 364 - 42).ends_with("H".repeat(63))
 }
+
+// One term in each year has no day off, and is long enough to be shared wherever the year cuts it.
+fn expect_summer_is_kept(seed: u64) {
+  var rng = random.new(seed), years = ""
+  for _ in 0..4 {
+    (early, late) = (rng.below(5), rng.below(5))
+    terms = [(9, 2), (5 + early, 2), (9 - early, 3), (5 + late, 2), (9 - late, 6)]
+    days_off = List.filled_by(rng.below(13), _ => (rng.between(77, 321), 1))
+    years.add(with_leave(school(terms), days_off))
+  }
+
+  (start, end) = (rng.below(364), rng.between(3 * 364, 4 * 364))
+  calendar = calendar_of(years[start..end], start)
+  recorded = discovery.compress(calendar)
+  for direction in Direction.all {
+    cycle = project(calendar, recorded, direction)
+    keeps_summer = every day in 322..364 {
+      cycle.is_home(day - 364) and cycle.is_home(day + 4 * 364)
+    }
+
+    // Terms can fall so evenly that their own cycle is the better guide, and then it has to win.
+    (first, outward) = if direction is :later { (end - 728, 364) } else { (start + 364, -364) }
+    year_beside = List.filled_by(364, at => first + at)
+    is_better_guide = year_beside.count(day => cycle.is_home(day) == calendar.is_home(day))
+      >= year_beside.count(day => years[day + outward] == years[day])
+    expect if cycle.period == 364 { keeps_summer } else { is_better_guide }
+  }
+}
+
+test "days off in some terms never cost a school its summer" (seed: u64) {
+  set_time_limit(120s)
+  expect_summer_is_kept(seed)
+}
