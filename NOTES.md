@@ -31,9 +31,12 @@
   and lasts four weeks (or the whole calendar). So leave at the end isn't projected, unless it has
   lasted a year.
 - The routine is projected. With none, those 52 weeks repeat, or the whole calendar if it's shorter.
-- They also repeat for a school: a calendar of two years or more, whose routine has four like weeks
-  that the year beside them has too, and whose end year predicts that year better than its routine
-  does. An exception then repeats only if both years had it.
+- They also repeat for a school: a calendar of two years or more, whose end year shares a term (four
+  like weeks) with the year beside it, and predicts that year better than its routine does. An
+  exception then repeats only if both years had it.
+- A term that a new roster has replaced doesn't count. The routine has to cover the term, or have
+  four such weeks in its cycle, or be chance: it lacks four exact turns, and apart from leave it has
+  at most six more days right than the term's week has.
 - A changed day beyond the calendar is marked as both projected and changed.
 - A day of a shared answer is projected if it's outside the calendar of anyone who was asked about.
 - Undoing a day that has no change does nothing, and succeeds.

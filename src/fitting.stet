@@ -29,6 +29,13 @@ pub fn rosters(calendar: Calendar, weeks: Span) -> List<Piece> {
   found
 }
 
+// Whether a cycle explains the weeks as well as its rival does, apart from leave and odd days.
+pub fn is_as_good(calendar: Calendar, weeks: Span, cycle: Cycle, rival: Cycle) -> Bool {
+  spells = leave_spells(calendar, weeks)
+  odd_days(discovery.fit(calendar, weeks, cycle), spells)
+    <= odd_days(discovery.fit(calendar, weeks, rival), spells) + max_odd_days
+}
+
 // Whether a cycle of this period is worked exactly four times running, and reaches into the weeks.
 pub fn has_four_turns(calendar: Calendar, weeks: Span, period: Int) -> Bool {
   reach = 4 * period - 1

@@ -72,14 +72,35 @@ fn is_school(picture: Str, routine: Stretch) -> Bool {
   year_before = List.filled_by(364, at => picture.size - 728 + at)
   year_misses = year_before.count(at => picture[at] != picture[at + 364])
   routine_misses = year_before.count(at => picture[at] != routine.day(at))
-  year_misses < routine_misses
-    and any start in max(routine.start, picture.size - 364)..=routine.end - 28 {
-      week = picture[start..start + 7]
-      week.has('H')
-        and week.has('.')
-        and picture[start..start + 28] == week.repeat(4)
-        and picture[start - 364..start - 336] == week.repeat(4)
-    }
+  year_misses < routine_misses and any start in picture.size - 364..=picture.size - 28 {
+    week = picture[start..start + 7]
+    week.has('H')
+      and week.has('.')
+      and picture[start..start + 28] == week.repeat(4)
+      and picture[start - 364..start - 336] == week.repeat(4)
+      and carries_on(picture, routine, Stretch { start, end: start + 28, turn: week })
+  }
+}
+
+fn carries_on(picture: Str, routine: Stretch, term: Stretch) -> Bool {
+  if routine.start <= term.start and term.end <= routine.end { return true }
+
+  var marks = ""
+  for at in routine.start..routine.start + routine.turn.size + 27 {
+    marks.push(if routine.day(at) == term.day(at) { '=' } else { 'x' })
+  }
+
+  first = max(routine.start, picture.size - 364)
+  days = picture[first..routine.end]
+  by_term = List.filled_by(days.size, at => term.day(first + at))
+  by_routine = List.filled_by(days.size, at => routine.day(first + at))
+  size = 4 * routine.turn.size
+  is_established = any at in 0..=days.size - size {
+    days.bytes[at..][..size] == by_routine[at..][..size]
+  }
+
+  marks.contains("=".repeat(28))
+    or (not is_established and odd_days(days, by_term) - odd_days(days, by_routine) <= 6)
 }
 
 // Returns the turn that would follow the calendar, of the roster that fits best.
@@ -110,18 +131,26 @@ pub fn best_roster(picture: Str) -> Text? {
 fn days_right(weeks: Str, turn: Str) -> Int? {
   endless = turn.repeat(weeks.size / turn.size + 1)
   rostered = endless.last_bytes(weeks.size)
+  if odd_days(weeks, rostered) <= 6 { matches(weeks, rostered) } else { none }
+}
+
+fn matches(weeks: Str, rostered: [u8]) -> Int {
+  var right = 0
+  for at in 0..weeks.size { right += Int(weeks[at] == rostered[at]) }
+  right
+}
+
+fn odd_days(weeks: Str, rostered: [u8]) -> Int {
   var wrong_in_leave = List<Int>(), start = 0
   for spell in weeks.split('.') {
     if spell.size >= 7 {
-      wrong_in_leave.push(rostered[start..][..spell.size].count("."))
+      wrong_in_leave.push(rostered[start..][..spell.size].count(day => day == '.'))
     }
 
     start += spell.size + 1
   }
 
-  var right = 0
-  for at in 0..weeks.size { right += Int(weeks[at] == rostered[at]) }
-  if right + wrong_in_leave.sorted().last_items(4).sum() + 6 >= weeks.size { right } else { none }
+  weeks.size - matches(weeks, rostered) - wrong_in_leave.sorted().last_items(4).sum()
 }
 
 // Whether a cycle of this period, and no shorter one, comes four times running and reaches into the

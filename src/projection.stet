@@ -35,7 +35,7 @@ pub fn project(calendar: Calendar, recorded: Timeline, direction: Direction) -> 
   follows_roster = roster is some(best) and not is_outranked(calendar, best, nearest?.cycle.period)
   chosen = if follows_roster { roster } else { nearest }
   routine = chosen else return repeat(nearest_year, day => recorded.is_home(day))
-  if whole.size() < 2 * year or not is_yearly(recorded, routine, nearest_year, inward) {
+  if whole.size() < 2 * year or not is_yearly(calendar, routine, nearest_year, inward) {
     return routine.cycle
   }
 
@@ -74,25 +74,46 @@ fn is_routine(piece: Piece, whole: Span) -> Bool {
 
 // Whether the calendar is like a school's: it has terms, and the nearest year is a better guide
 // than the routine is to the year beside it.
-fn is_yearly(recorded: Timeline, routine: Piece, nearest_year: Span, inward: Int) -> Bool {
+fn is_yearly(calendar: Calendar, routine: Piece, nearest_year: Span, inward: Int) -> Bool {
   var year_is_right = 0, routine_is_right = 0
   for day in nearest_year.start..nearest_year.end {
-    actual = recorded.is_home(day + inward)
-    year_is_right += Int(recorded.is_home(day) == actual)
+    actual = calendar.is_home(day + inward)
+    year_is_right += Int(calendar.is_home(day) == actual)
     routine_is_right += Int(routine.cycle.is_home(day + inward) == actual)
   }
 
   // A new roster or a new crew is a poor guide to the other year too, but has no term in both.
-  span = routine.span.overlap(nearest_year)
   year_is_right > routine_is_right
-    and any start in span.start..=span.end - convincing_days { is_term(recorded, start, inward) }
+    and any start in nearest_year.start..=nearest_year.end - convincing_days {
+      is_term(calendar, start, inward) and keeps_term(calendar, routine, nearest_year, start)
+    }
+}
+
+// Whether the routine carries on the term at `start`, and isn't a new roster that has replaced it.
+// The routine may be just one of a school's terms, and a day off in it mustn't hide the others.
+fn keeps_term(calendar: Calendar, routine: Piece, nearest_year: Span, start: Int) -> Bool {
+  span = routine.span.overlap(nearest_year)
+  if span.start <= start <= span.end - convincing_days { return true }
+
+  // Days off can fall evenly for a few turns by chance, and so be stored as a cycle.
+  week = repeat(Span { start, end: start + 7 }, day => calendar.is_home(day))
+  four_turns = 4 * routine.cycle.period
+  may_be_chance = every first in span.start..=span.end - four_turns {
+    not routine.exception_days(Span { start: first, end: first + four_turns }).is_empty()
+  }
+
+  if may_be_chance and fitting.is_as_good(calendar, span, week, routine.cycle) { return true }
+
+  any first in span.start..span.start + routine.cycle.period {
+    every day in first..first + convincing_days { routine.cycle.is_home(day) == week.is_home(day) }
+  }
 }
 
 // Whether the weeks from `start` are alike, have both kinds of day, and are in the other year too.
-fn is_term(recorded: Timeline, start: Int, inward: Int) -> Bool {
-  0 < recorded.count(Span { start, end: start + 7 }) < 7 and every at in 0..convincing_days {
-    usual = recorded.is_home(start + at % 7)
-    recorded.is_home(start + at) == usual and recorded.is_home(start + at + inward) == usual
+fn is_term(calendar: Calendar, start: Int, inward: Int) -> Bool {
+  0 < calendar.days.count(start - calendar.start, 7) < 7 and every at in 0..convincing_days {
+    usual = calendar.is_home(start + at % 7)
+    calendar.is_home(start + at) == usual and calendar.is_home(start + at + inward) == usual
   }
 }
 

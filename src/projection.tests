@@ -394,3 +394,16 @@ test "days off in some terms never cost a school its summer" (seed: u64) {
   set_time_limit(120s)
   expect_summer_is_kept(seed)
 }
+
+test "days off that fall evenly are chance at first, and then a new routine" {
+  years = years_with_days_off()
+  turn = weekdays + "H".repeat(7)
+  expect projected(years + turn.repeat(3), :later, 364).contains("H".repeat(70))
+  expect_next(years + turn.repeat(5), turn)
+}
+
+// These schools' days off happen to be stored in cycles of 14, 56 and 7 days.
+test "a chance cycle doesn't cost a school its summer" {
+  seed: u64 = each(12872353164991049609, 1687118550, 4639325217822457913)
+  expect_summer_is_kept(seed)
+}
