@@ -407,3 +407,8 @@ test "a chance cycle doesn't cost a school its summer" {
   seed: u64 = each(12872353164991049609, 1687118550, 4639325217822457913)
   expect_summer_is_kept(seed)
 }
+
+test "a long break is kept after four turns, though they're stored as short pieces" {
+  long = shifts.repeat(30) + "H".repeat(14)
+  expect_next(long.repeat(4), long)
+}
