@@ -412,3 +412,17 @@ test "a long break is kept after four turns, though they're stored as short piec
   long = shifts.repeat(30) + "H".repeat(14)
   expect_next(long.repeat(4), long)
 }
+
+test "any long cycle carries on after four exact turns, even with an odd day beyond them" (
+  seed: u64,
+) {
+  set_time_limit(120s)
+  var rng = random.new(seed)
+  period = rng.between(57, 366)
+  turn = with_leave(worked(drawn_turn(edit rng), period), [(0, random_size(edit rng, 28))])
+  size = rng.between(4 * period + 1, 7 * period)
+
+  // The four turns have to reach into the last 52 weeks.
+  odd_days = List.filled_by(rng.below(2), _ => rng.between(max(4 * period, size - 363), size - 1))
+  expect_in_step(flipped(worked(turn, size), odd_days), turn)
+}
