@@ -26,10 +26,11 @@
 - A spell of leave is a whole run of days at home, including the rostered ones. If there are more
   than four, those with the fewest days wrong count toward the six other days.
 - Of two fitting rosters with the same length and days right, the one worked nearer that end wins.
-- An end's routine is its fitting roster. If none fits, or it's outranked, the routine is the
-  nearest piece that reaches into that end's 52 weeks, has both kinds of day, repeats at least twice
-  and lasts four weeks (or the whole calendar). So leave at the end isn't projected, unless it has
-  lasted a year.
+- An end's routine is its fitting roster. If none fits, or it's outranked, it's the fitting cycle of
+  over 56 days that has four exact turns (the one with the most days right, and then the longest).
+  Failing that, it's the nearest piece that reaches into that end's 52 weeks, has both kinds of day,
+  repeats at least twice and lasts four weeks (or the whole calendar). So leave at the end isn't
+  projected, unless it has lasted a year.
 - The routine is projected. With none, those 52 weeks repeat, or the whole calendar if it's shorter.
 - They also repeat for a school: a calendar of two years or more, whose end year shares a term (four
   like weeks) with the year beside it, and predicts that year better than its routine does. An

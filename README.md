@@ -44,13 +44,14 @@ by the whole calendar if that's shorter. A roster fits those weeks if:
 A fitting roster is projected in step, without the leave or the odd days. If several fit, it's the
 one with the most days right, and then the shortest. Two things outrank it:
 - **A longer cycle,** of up to 366 days, that's worked exactly four times running and reaches into
-  those weeks. That end is then projected as if no roster fitted. A cycle of 56 days or fewer only
-  counts if it's still the routine at that end.
+  those weeks. One of over 56 days is projected if the weeks keep in step with it, as above, and
+  otherwise that end is projected as if no roster fitted. A shorter one only counts if it's still the
+  routine at that end.
 - **A school year.** With two years or more, the end year repeats if it shares a term with the year
   beside it, and is a better guide to that year than the roster is.
 
-Where no roster fits, and it isn't a school's calendar, the nearest repeating stretch is projected,
-or else the 52 weeks themselves.
+Where no roster or long cycle fits, and it isn't a school's calendar, the nearest repeating stretch
+is projected, or else the 52 weeks themselves.
 
 **The rule's limit.** A calendar can't always tell leave from a long cycle.
 - A cycle of over 56 days that looks like a short roster with leave loses its long break, until the

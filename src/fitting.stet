@@ -2,6 +2,7 @@
 // pieces that store them most cheaply often have leave as part of a long cycle.
 import ./bit_rows { Bits }
 import ./calendars { Calendar }
+import ./candidates { max_period }
 import ./cycles { Cycle, shortest_pattern }
 import ./discovery
 import ./pieces { Piece }
@@ -15,18 +16,30 @@ const max_odd_days = 6
 // Returns the rosters that fit the weeks, each as a piece whose exceptions are the days that it
 // gets wrong. Those of one length are in the order that they were worked.
 pub fn rosters(calendar: Calendar, weeks: Span) -> List<Piece> {
-  spells = leave_spells(calendar, weeks)
-  var found = List<Piece>()
-
   // A cycle that can't be shortened to one day has both kinds of day.
+  var worked = List<Cycle>()
   for period in 2..=max_roster_days {
-    for cycle in worked_cycles(calendar, weeks, period, turns: 2) {
-      roster = discovery.fit(calendar, weeks, cycle)
-      if odd_days(roster, spells) <= max_odd_days { found.push(roster) }
-    }
+    worked.append(worked_cycles(calendar, weeks, period, turns: 2))
   }
 
-  found
+  in_step(calendar, weeks, worked)
+}
+
+// Returns the cycles that are too long to be rosters, but fit the weeks and have four exact turns.
+pub fn long_cycles(calendar: Calendar, weeks: Span) -> List<Piece> {
+  var worked = List<Cycle>()
+  for period in max_roster_days + 1..=max_period {
+    worked.append(with_four_turns(calendar, weeks, period))
+  }
+
+  in_step(calendar, weeks, worked)
+}
+
+// Returns a piece for each cycle that the weeks keep in step with, apart from leave and odd days.
+fn in_step(calendar: Calendar, weeks: Span, worked: [Cycle]) -> List<Piece> {
+  spells = leave_spells(calendar, weeks)
+  fitted = worked.map(cycle => discovery.fit(calendar, weeks, cycle))
+  fitted.filter(piece => odd_days(piece, spells) <= max_odd_days)
 }
 
 // Whether a cycle explains the weeks as well as its rival does, apart from leave and odd days.
@@ -38,9 +51,13 @@ pub fn is_as_good(calendar: Calendar, weeks: Span, cycle: Cycle, rival: Cycle) -
 
 // Whether a cycle of this period is worked exactly four times running, and reaches into the weeks.
 pub fn has_four_turns(calendar: Calendar, weeks: Span, period: Int) -> Bool {
+  not with_four_turns(calendar, weeks, period).is_empty()
+}
+
+fn with_four_turns(calendar: Calendar, weeks: Span, period: Int) -> List<Cycle> {
   reach = 4 * period - 1
   around = calendar.span().overlap(Span { start: weeks.start - reach, end: weeks.end + reach })
-  not worked_cycles(calendar, around, period, turns: 4).is_empty()
+  worked_cycles(calendar, around, period, turns: 4)
 }
 
 // Returns the cycle of each stretch of the span that repeats exactly, for that many turns or more.

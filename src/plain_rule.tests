@@ -12,6 +12,7 @@ pub type Reason =
   | roster_over_cycle  // A longer cycle of 56 days or fewer has four turns, but isn't the routine.
   | short_cycle        // It is the routine, and outranks the roster.
   | long_cycle
+  | long_cycle_fits
   | school
   | none_fits
 
@@ -51,6 +52,8 @@ fn routine_of(picture: Str, stored: [Stretch]) -> (Stretch?, Reason) {
     is_lasting = days >= 2 * stretch.turn.size and (days >= 28 or days == picture.size)
     if stretch.end > first and is_mixed and is_lasting { nearest = stretch }
   }
+
+  if best_long_cycle(picture) is some(long) { return (long, :long_cycle_fits) }
 
   turn = best_roster(picture) else return (nearest, :none_fits)
   if any period in 57..=366 { has_four_turns(picture, period) } { return (nearest, :long_cycle) }
@@ -127,6 +130,28 @@ pub fn best_roster(picture: Str) -> Text? {
   best
 }
 
+// Returns the last 52 weeks, with the cycle of over 56 days that has four turns and fits them best.
+fn best_long_cycle(picture: Str) -> Stretch? {
+  first = max(picture.size - 364, 0)
+  weeks = picture[first..]
+  var best: Stretch? = none, most_right = 0
+  for period in reverse 57..367 {
+    for end in max(4 * period, first + 1)..=picture.size {
+      if not ends_four_turns(picture, end, period) { continue }
+
+      last = Stretch { start: end - period, end, turn: picture[end - period..end] }
+      days = List.filled_by(366, at => last.day(first + at))
+      right = matches(weeks, days)
+      if right > most_right and odd_days(weeks, days) <= 6 {
+        best = Stretch { start: first, end: picture.size, turn: days[..period].utf8_lossy() }
+        most_right = right
+      }
+    }
+  }
+
+  best
+}
+
 // Returns none if the weeks don't keep in step with the roster.
 fn days_right(weeks: Str, turn: Str) -> Int? {
   endless = turn.repeat(weeks.size / turn.size + 1)
@@ -157,7 +182,11 @@ fn odd_days(weeks: Str, rostered: [u8]) -> Int {
 // last 52 weeks.
 pub fn has_four_turns(picture: Str, period: Int) -> Bool {
   any end in max(4 * period, picture.size - 363)..=picture.size {
-    picture[end - 4 * period..end - period] == picture[end - 3 * period..end]
-      and not picture[end - 2 * period + 1..end - 1].contains(picture[end - period..end])
+    ends_four_turns(picture, end, period)
   }
+}
+
+fn ends_four_turns(picture: Str, end: Int, period: Int) -> Bool {
+  picture[end - 4 * period..end - period] == picture[end - 3 * period..end]
+    and not picture[end - 2 * period + 1..end - 1].contains(picture[end - period..end])
 }

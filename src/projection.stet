@@ -33,7 +33,12 @@ pub fn project(calendar: Calendar, recorded: Timeline, direction: Direction) -> 
   nearest = if direction is :earlier { routines.first() } else { routines.last() }
   roster = best_roster(calendar, nearest_year, direction)
   follows_roster = roster is some(best) and not is_outranked(calendar, best, nearest?.cycle.period)
-  chosen = if follows_roster { roster } else { nearest }
+  chosen = if follows_roster {
+    roster
+  } else {
+    best_long_cycle(calendar, nearest_year) else nearest
+  }
+
   routine = chosen else return repeat(nearest_year, day => recorded.is_home(day))
   if whole.size() < 2 * year or not is_yearly(calendar, routine, nearest_year, inward) {
     return routine.cycle
@@ -52,6 +57,13 @@ fn best_roster(calendar: Calendar, nearest_year: Span, direction: Direction) -> 
   var rosters = fitting.rosters(calendar, nearest_year)
   if direction is :later { rosters.reverse() }
   rosters.min_by(roster => (roster.exceptions.size, roster.cycle.period))
+}
+
+// Returns the fitting long cycle with the most days right, and then the longest. The pieces can't
+// be relied on to have it, since a few turns take less room as the short stretches inside them.
+fn best_long_cycle(calendar: Calendar, nearest_year: Span) -> Piece? {
+  fitting.long_cycles(calendar, nearest_year)
+    .min_by(long => (long.exceptions.size, -long.cycle.period))
 }
 
 // Whether a longer cycle has come too often to be taken for this roster with leave. One that's

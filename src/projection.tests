@@ -207,6 +207,19 @@ fn around_longer_cycle(edit rng: random.Rng) -> Text {
     + worked(turn, after)
 }
 
+// Returns four turns of a long cycle, and then either most of a year of its plain roster, or more
+// of the cycle with leave and odd days near the limit.
+fn after_long_cycle(edit rng: random.Rng) -> Text {
+  turn = drawn_turn(edit rng)
+  cycle = worked(turn, rng.between(50, 200)) + "H".repeat(rng.between(1, 21))
+  if rng.below(3) == 0 { return cycle.repeat(4) + worked(turn, rng.between(345, 366)) }
+
+  size = rng.between(1, 370)
+  spells = List.filled_by(rng.below(6), _ => (rng.below(size), rng.between(7, 14)))
+  odd_days = List.filled_by(rng.below(9), _ => rng.below(size))
+  cycle.repeat(4) + flipped(with_leave(worked(cycle, size), spells), odd_days)
+}
+
 // Returns a roster that gains a day at home in each few turns, like a nine-day fortnight.
 fn around_extra_day(edit rng: random.Rng) -> Text {
   turn = drawn_turn(edit rng)
@@ -245,11 +258,12 @@ fn around_new_roster(edit rng: random.Rng) -> Text {
 
 fn near_a_limit(seed: u64) -> Text {
   var rng = random.new(seed)
-  match rng.below(7) {
+  match rng.below(8) {
     0 => disturbed_roster(seed)
     1 => around_new_roster(edit rng)
     2 | 3 => around_school(edit rng)
     4 => around_extra_day(edit rng)
+    5 => after_long_cycle(edit rng)
     else => around_longer_cycle(edit rng)
   }
 }
