@@ -440,3 +440,8 @@ test "any long cycle carries on after four exact turns, even with an odd day bey
   odd_days = List.filled_by(rng.below(2), _ => rng.between(max(4 * period, size - 363), size - 1))
   expect_in_step(flipped(worked(turn, size), odd_days), turn)
 }
+
+test "leave that's cut by the edge of the 52 weeks is still leave" {
+  // Days 14 to 30 are at home, and the last 52 weeks start on day 25. Day 45 is a swap.
+  expect_in_step(with_leave(worked(mine, 389), [(21, 10), (45, 1), (105, 14), (252, 14)]), mine)
+}
