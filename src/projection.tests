@@ -445,3 +445,17 @@ test "leave that's cut by the edge of the 52 weeks is still leave" {
   // Days 14 to 30 are at home, and the last 52 weeks start on day 25. Day 45 is a swap.
   expect_in_step(with_leave(worked(mine, 389), [(21, 10), (45, 1), (105, 14), (252, 14)]), mine)
 }
+
+test "leave and odd days never shift a roster, wherever the 52 weeks cut the leave" (seed: u64) {
+  set_time_limit(120s)
+  var rng = random.new(seed)
+  spells = [
+    (21, rng.between(1, 13)),
+    (21 * rng.between(5, 7), 14),
+    (21 * rng.between(10, 15), 14),
+    (21 * 17 + 1, rng.between(1, 6)),  // These are the odd days.
+  ]
+  for cut in 14..35 {
+    expect_next(with_leave(worked(mine, cut + 364), spells), worked(mine, 21, start: cut + 364))
+  }
+}
