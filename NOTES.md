@@ -6,8 +6,6 @@
   the nearest routine. So a new nine-day fortnight is kept, and a former roster has no say.
 - Should a school whose holidays mostly fall in other weeks than last year's lose them? It does if a
   roster fits, since that roster then predicts last year better than this year does.
-- Is leave that's cut by the edge of the 52 weeks still a spell? Only its days within them are
-  looked at, so fewer than seven are taken as odd days.
 
 ## Rules that must always hold
 1. Every day that I entered, leave included, reads back exactly as I entered it.
@@ -23,8 +21,9 @@
 ## Other rules
 - A calendar's lines end with LF or CR LF. Lines that are separated by CR alone are refused.
 - Cycles of up to 366 days are discovered. Days with no pattern are kept as plain bits.
-- A spell of leave is a whole run of days at home, including the rostered ones. If there are more
-  than four, those with the fewest days wrong count toward the six other days.
+- A spell of leave is a whole run of days at home, including the rostered ones and any outside the
+  52 weeks. If there are more than four, those with the fewest days wrong count toward the six other
+  days. So does leave that the calendar itself cuts to under seven days.
 - Of two fitting rosters with the same length and days right, the one worked nearer that end wins.
 - An end's routine is its fitting roster. If none fits, or it's outranked, it's the fitting cycle of
   over 56 days that has four exact turns (the one with the most days right, and then the longest).

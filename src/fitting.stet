@@ -55,9 +55,12 @@ pub fn has_four_turns(calendar: Calendar, weeks: Span, period: Int) -> Bool {
 }
 
 fn with_four_turns(calendar: Calendar, weeks: Span, period: Int) -> List<Cycle> {
-  reach = 4 * period - 1
-  around = calendar.span().overlap(Span { start: weeks.start - reach, end: weeks.end + reach })
-  worked_cycles(calendar, around, period, turns: 4)
+  worked_cycles(calendar, around(calendar, weeks, 4 * period - 1), period, turns: 4)
+}
+
+// Returns the weeks, and up to `reach` more of the calendar's days on each side.
+fn around(calendar: Calendar, weeks: Span, reach: Int) -> Span {
+  calendar.span().overlap(Span { start: weeks.start - reach, end: weeks.end + reach })
 }
 
 // Returns the cycle of each stretch of the span that repeats exactly, for that many turns or more.
@@ -77,11 +80,13 @@ fn worked_cycles(calendar: Calendar, span: Span, period: Int, turns: Int) -> Lis
   found
 }
 
-// Returns the runs of days at home that are long enough to be leave.
+// Returns the runs of days at home that are long enough to be leave, counting their days on both
+// sides of the weeks' edge.
 fn leave_spells(calendar: Calendar, weeks: Span) -> List<Span> {
-  var spells = List<Span>(), start = weeks.start
-  for end in weeks.start..=weeks.end {
-    if end < weeks.end and calendar.is_home(end) { continue }
+  span = around(calendar, weeks, min_leave_days - 1)
+  var spells = List<Span>(), start = span.start
+  for end in span.start..=span.end {
+    if end < span.end and calendar.is_home(end) { continue }
     if end - start >= min_leave_days { spells.push(Span { start, end }) }
     start = end + 1
   }

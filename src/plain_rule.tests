@@ -103,7 +103,8 @@ fn carries_on(picture: Str, routine: Stretch, term: Stretch) -> Bool {
   }
 
   marks.contains("=".repeat(28))
-    or (not is_established and odd_days(days, by_term) - odd_days(days, by_routine) <= 6)
+    or (not is_established
+      and odd_days(picture, first, by_term) - odd_days(picture, first, by_routine) <= 6)
 }
 
 // Returns the turn that would follow the calendar, of the roster that fits best.
@@ -121,7 +122,7 @@ pub fn best_roster(picture: Str) -> Text? {
 
   var best: Text? = none, most_right = 0
   for turn in turns {
-    if days_right(weeks, turn) is some(right) and right > most_right {
+    if days_right(picture, turn) is some(right) and right > most_right {
       best = turn
       most_right = right
     }
@@ -142,7 +143,7 @@ fn best_long_cycle(picture: Str) -> Stretch? {
       last = Stretch { start: end - period, end, turn: picture[end - period..end] }
       days = List.filled_by(366, at => last.day(first + at))
       right = matches(weeks, days)
-      if right > most_right and odd_days(weeks, days) <= 6 {
+      if right > most_right and odd_days(picture, first, days[..weeks.size]) <= 6 {
         best = Stretch { start: first, end: picture.size, turn: days[..period].utf8_lossy() }
         most_right = right
       }
@@ -153,10 +154,15 @@ fn best_long_cycle(picture: Str) -> Stretch? {
 }
 
 // Returns none if the weeks don't keep in step with the roster.
-fn days_right(weeks: Str, turn: Str) -> Int? {
+fn days_right(picture: Str, turn: Str) -> Int? {
+  weeks = picture.last_bytes(364)
   endless = turn.repeat(weeks.size / turn.size + 1)
   rostered = endless.last_bytes(weeks.size)
-  if odd_days(weeks, rostered) <= 6 { matches(weeks, rostered) } else { none }
+  if odd_days(picture, picture.size - weeks.size, rostered) <= 6 {
+    matches(weeks, rostered)
+  } else {
+    none
+  }
 }
 
 fn matches(weeks: Str, rostered: [u8]) -> Int {
@@ -165,17 +171,21 @@ fn matches(weeks: Str, rostered: [u8]) -> Int {
   right
 }
 
-fn odd_days(weeks: Str, rostered: [u8]) -> Int {
+// `rostered` has the days from `first` on. Their leave is measured in the whole picture.
+fn odd_days(picture: Str, first: Int, rostered: [u8]) -> Int {
+  end = first + rostered.size
   var wrong_in_leave = List<Int>(), start = 0
-  for spell in weeks.split('.') {
+  for spell in picture.split('.') {
     if spell.size >= 7 {
-      wrong_in_leave.push(rostered[start..][..spell.size].count(day => day == '.'))
+      (from, to) = (start.clamp(first, end), (start + spell.size).clamp(first, end))
+      wrong_in_leave.push(rostered[from - first..to - first].count(day => day == '.'))
     }
 
     start += spell.size + 1
   }
 
-  weeks.size - matches(weeks, rostered) - wrong_in_leave.sorted().last_items(4).sum()
+  wrong = rostered.size - matches(picture[first..end], rostered)
+  wrong - wrong_in_leave.sorted().last_items(4).sum()
 }
 
 // Whether a cycle of this period, and no shorter one, comes four times running and reaches into the
