@@ -459,3 +459,14 @@ test "leave and odd days never shift a roster, wherever the 52 weeks cut the lea
     expect_next(with_leave(worked(mine, cut + 364), spells), worked(mine, 21, start: cut + 364))
   }
 }
+
+// Returns the picture with the same nine days off in each year.
+fn with_public_holidays(picture: Str) -> Text {
+  days = [0, 21, 88, 91, 112, 154, 273, 357, 358]
+  with_leave(picture, List.filled_by(36, at => (at / 9 * 364 + days[at % 9], 1)))
+}
+
+test "a job with public holidays isn't taken for a school when it gains a day off" {
+  turn = weekdays.repeat(3) + "....HHH"
+  expect_next(with_public_holidays(weekdays.repeat(104) + turn.repeat(6)), turn)
+}
