@@ -2,7 +2,7 @@ import random
 import ./discovery
 import ./plain_rule { Reason, Stretch }
 import ./samples {
-  calendar_of, flipped, mine, random_size, school, shifts, weekdays, with_leave, worked,
+  bits_of, calendar_of, flipped, mine, random_size, school, shifts, weekdays, with_leave, worked,
 }
 
 const school_year = [(8, 2), (13, 3), (7, 2), (11, 6)]
@@ -469,4 +469,17 @@ fn with_public_holidays(picture: Str) -> Text {
 test "a job with public holidays isn't taken for a school when it gains a day off" {
   turn = weekdays.repeat(3) + "....HHH"
   expect_next(with_public_holidays(weekdays.repeat(104) + turn.repeat(6)), turn)
+}
+
+test "public holidays alone never bring back the year before a new roster" (seed: u64) {
+  var rng = random.new(seed)
+  turn = flipped(weekdays.repeat(rng.between(1, 2)), [rng.below(7)])
+  picture = weekdays.repeat(rng.between(104, 156)) + turn.repeat(rng.between(6, 12))
+  calendar = calendar_of(with_public_holidays(picture))
+  recorded = discovery.compress(calendar)
+
+  // Until it's stored as a piece, the new roster is just odd days.
+  if recorded.piece_at(picture.size - 1).cycle.pattern_from(picture.size) == bits_of(turn) {
+    expect project(calendar, recorded, :later).pattern_from(picture.size) == bits_of(turn)
+  }
 }
