@@ -34,9 +34,9 @@
 - They also repeat for a school: a calendar of two years or more, whose end year shares a term (four
   like weeks) with the year beside it, and predicts that year better than its routine does. An
   exception then repeats only if both years had it.
-- A term that a new roster has replaced doesn't count. The routine has to cover the term, or have
-  four such weeks in its cycle, or be chance: it lacks four exact turns, and apart from leave it has
-  at most six more days right than the term's week has.
+- A term outside the routine counts only if the two years share 28 days of holiday, and no new roster
+  has replaced it. So the routine's cycle has to have four of the term's weeks in a row, or else be
+  chance: it lacks four exact turns, and apart from leave it beats that week by six days at most.
 - A changed day beyond the calendar is marked as both projected and changed.
 - A day of a shared answer is projected if it's outside the calendar of anyone who was asked about.
 - Undoing a day that has no change does nothing, and succeeds.

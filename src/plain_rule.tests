@@ -88,6 +88,11 @@ fn is_school(picture: Str, routine: Stretch) -> Bool {
 fn carries_on(picture: Str, routine: Stretch, term: Stretch) -> Bool {
   if routine.start <= term.start and term.end <= routine.end { return true }
 
+  holidays = List
+    .filled_by(364, at => picture.size - 1 - at)
+    .count(at => term.day(at) == '.' and picture[at] == 'H' and picture[at - 364] == 'H')
+  if holidays < 28 { return false }
+
   var marks = ""
   for at in routine.start..routine.start + routine.turn.size + 27 {
     marks.push(if routine.day(at) == term.day(at) { '=' } else { 'x' })

@@ -97,18 +97,37 @@ fn is_yearly(calendar: Calendar, routine: Piece, nearest_year: Span, inward: Int
   // A new roster or a new crew is a poor guide to the other year too, but has no term in both.
   year_is_right > routine_is_right
     and any start in nearest_year.start..=nearest_year.end - convincing_days {
-      is_term(calendar, start, inward) and keeps_term(calendar, routine, nearest_year, start)
+      is_term(calendar, start, inward)
+        and keeps_term(calendar, routine, nearest_year, start, inward)
     }
 }
 
 // Whether the routine carries on the term at `start`, and isn't a new roster that has replaced it.
 // The routine may be just one of a school's terms, and a day off in it mustn't hide the others.
-fn keeps_term(calendar: Calendar, routine: Piece, nearest_year: Span, start: Int) -> Bool {
+fn keeps_term(
+  calendar: Calendar,
+  routine: Piece,
+  nearest_year: Span,
+  start: Int,
+  inward: Int,
+) -> Bool {
   span = routine.span.overlap(nearest_year)
   if span.start <= start <= span.end - convincing_days { return true }
 
-  // Days off can fall evenly for a few turns by chance, and so be stored as a cycle.
+  // A job's public holidays come every year too, but they're too few to overrule its routine.
   week = repeat(Span { start, end: start + 7 }, day => calendar.is_home(day))
+  var shared_holidays = 0
+  for day in nearest_year.start..nearest_year.end {
+    is_shared = calendar.is_home(day) and calendar.is_home(day + inward)
+    shared_holidays += Int(is_shared and not week.is_home(day))
+  }
+
+  shared_holidays >= convincing_days and follows_week(calendar, routine, span, week)
+}
+
+// Whether the routine, within the span, is just this week with some days off.
+fn follows_week(calendar: Calendar, routine: Piece, span: Span, week: Cycle) -> Bool {
+  // Days off can fall evenly for a few turns by chance, and so be stored as a cycle.
   four_turns = 4 * routine.cycle.period
   may_be_chance = every first in span.start..=span.end - four_turns {
     not routine.exception_days(Span { start: first, end: first + four_turns }).is_empty()
