@@ -3,9 +3,20 @@
 ## Open questions
 - Is a "longer cycle" longer than 56 days, or than the fitting roster? One of over 56 days always
   outranks the roster. A shorter one does only if it's longer than the roster and has the period of
-  the nearest routine. So a new nine-day fortnight is kept, and a former roster has no say.
+  the nearest routine. So a new nine-day fortnight is kept, and a former roster has no say. But a
+  new day off every four weeks isn't projected until about its sixth turn.
 - Should a school whose holidays mostly fall in other weeks than last year's lose them? It does if a
   roster fits, since that roster then predicts last year better than this year does.
+- Should sick days count against a term? They do, so with about ten a year a school sometimes has no
+  four like weeks in both years, and its holidays are lost or misplaced.
+- Should a school year follow the dates? It repeats every 364 days, to keep its weekends, so a
+  two-week Christmas holiday can miss Christmas Day after eight years.
+- Should a week off that only the end year has be repeated? Today that depends on how it's stored.
+  So a holiday that moved can be dropped, and a fortnight of flu or leave can come round again.
+- Should a weekday job with a yearly shutdown count as a school? It does, and its other leave then
+  repeats too. A flag on `add` could say which it is.
+- Should a spell of leave have a longest length? It has none, so a year at home with two days away,
+  a week apart, fits a weekly roster, and the family is told that they'll never have a free week.
 
 ## Rules that must always hold
 1. Every day that I entered, leave included, reads back exactly as I entered it.
@@ -34,9 +45,11 @@
 - They also repeat for a school: a calendar of two years or more, whose end year shares a term (four
   like weeks) with the year beside it, and predicts that year better than its routine does. An
   exception then repeats only if both years had it.
-- A term outside the routine counts only if the two years share 28 days of holiday, and no new roster
-  has replaced it. So the routine's cycle has to have four of the term's weeks in a row, or else be
-  chance: it lacks four exact turns, and apart from leave it beats that week by six days at most.
+- A term outside the routine counts only if the two years share 28 days of holiday, and no new
+  roster has replaced it. So the routine's cycle has to have four of the term's weeks in a row, or
+  else be chance: it lacks four exact turns, and apart from leave it beats that week by six days at
+  most.
 - A changed day beyond the calendar is marked as both projected and changed.
 - A day of a shared answer is projected if it's outside the calendar of anyone who was asked about.
+- Names are compared exactly, so `Sam` and `sam` are two people.
 - Undoing a day that has no change does nothing, and succeeds.

@@ -45,8 +45,8 @@ A fitting roster is projected in step, without the leave or the odd days. If sev
 one with the most days right, and then the shortest. Two things outrank it:
 - **A longer cycle,** of up to 366 days, that's worked exactly four times running and reaches into
   those weeks. One of over 56 days is projected if the weeks keep in step with it, as above, and
-  otherwise that end is projected as if no roster fitted. A shorter one only counts if it's still the
-  routine at that end.
+  otherwise that end is projected as if no roster fitted. A shorter one only counts if it's still
+  the routine at that end.
 - **A school year.** With two years or more, the end year repeats if it shares a term with the year
   beside it, and is a better guide to that year than the roster is.
 
@@ -61,6 +61,13 @@ is projected, or else the 52 weeks themselves.
   mostly fall in different weeks in the two years.
 - With more than four spells of leave and six other days, or a change of crew or roster within the
   52 weeks, no roster may fit. Leave can then still shift the projection, or come round again.
+- A new crew or roster takes about two turns to be noticed, or up to seven if it only adds a day
+  off.
+- A term is four like weeks, so a child who's often off sick may share none, and lose the holidays.
+- A school year repeats every 52 weeks, so its holidays come about 12 days earlier each decade. A
+  week of holiday that has moved since last year may be dropped, and a long illness may be repeated.
+- A weekday job that shuts down for the same weeks each year can pass for a school, leave and all.
+- Two trips within four weeks can pass for a roster, if the rest of the year is spent at home.
 
 `cycles` shows what's projected, and `change` corrects it. Projections are chosen by `add`, so a
 saved book keeps its own until the calendar is added again.
@@ -79,7 +86,7 @@ saved book keeps its own until the calendar is added again.
 | `free [--days N] [--from DATE]` | Finds the next seven days in a row together, or N |
 
 The last three are about everyone, or just those named by `--who sam --who jo`. The exit code is 1
-if a search finds nothing up to 9999-12-31, and 2 for an error.
+if a search finds nothing up to 9999-12-31, 2 for an error, and 101 if the output can't be written.
 
 ## How it works
 `add` matches windows of the calendar against themselves, 64 days at a time, to propose cycles
@@ -105,8 +112,9 @@ calendar of ten thousand years is added in 1 to 3 s, and a question about four o
   projection never stands in for a recorded day. Changing or undoing a span touches no other day.
 - **The book** (src/books.stet). Adding, changing or removing someone leaves everyone else alone. A
   new calendar brings its own projections, and keeps that person's changes.
-- **Parsing** (src/calendars.stet). An accepted calendar has a day for each `home` and `away` outside
-  its comments, in order, and no other day. Each line's first word falls on that line's date.
+- **Parsing** (src/calendars.stet). An accepted calendar has a day for each `home` and `away`
+  outside its comments, in order, and no other day. Each line's first word falls on that line's
+  date.
 - **Saving** (src/storage.stet). The bytes that are made for a book are never refused, and load as
   the same people, calendars, projections and changes. Bytes with a wrong checksum are refused.
 - **Files** (src/main.stet). Only one function writes, and it never replaces a file that it couldn't
@@ -121,10 +129,12 @@ nothing is saved. **Checked on every read of a book:** its checksum and its runn
 **Only tested**
 - Which cycles are discovered and projected, and so the rule about leave. Each end is compared with
   a slow model of the whole rule, which is given the pieces that were discovered, on calendars that
-  are drawn near its limits. Rosters with drawn leave, and schools, are tried for up to six years.
+  are drawn near its limits. Rosters with drawn leave, and schools, are tried for up to six years,
+  and long cycles for four to seven turns.
 - That each command hands its arguments to the proved functions, and prints or saves their result.
   Drawn sessions are compared with a day-by-day model, and so are ten thousand years.
 - That a well-formed calendar is accepted, and the messages for one that isn't.
+- That a blank cell never moves the days after it, and that a comment never hides the next line.
 - What `add` and `cycles` print, including their marks, and the order of the people.
 - That the checksum notices a flipped bit or a lost ending.
 - That a crash or two commands at once lose nothing, in simulation.
