@@ -86,7 +86,7 @@ saved book keeps its own until the calendar is added again.
 | `free [--days N] [--from DATE]` | Finds the next seven days in a row together, or N |
 
 The last three are about everyone, or just those named by `--who sam --who jo`. The exit code is 1
-if a search finds nothing up to 9999-12-31, 2 for an error, and 101 if the output can't be written.
+if a search finds nothing up to 9999-12-31, 2 for an error, and 101 if output is lost.
 
 ## How it works
 `add` matches windows of the calendar against themselves, 64 days at a time, to propose cycles
