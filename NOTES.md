@@ -1,33 +1,22 @@
 # Notes
 
 ## Open questions
-- Is a "longer cycle" longer than 56 days, or than the fitting roster? One of over 56 days always
-  outranks the roster. A shorter one does only if it's longer than the roster and has the period of
-  the nearest routine. So a new nine-day fortnight is kept, and a former roster has no say. But a
-  new day off every four weeks isn't projected until about its sixth turn.
-- Should a school whose holidays mostly fall in other weeks than last year's lose them? It does if a
-  roster fits, since that roster then predicts last year better than this year does.
-- Should sick days count against a term? They do, so with about ten a year a school sometimes has no
-  four like weeks in both years, and its holidays are lost or misplaced.
-- Should a school year follow the dates? It repeats every 364 days, to keep its weekends, so a
-  two-week Christmas holiday can miss Christmas Day after eight years.
-- Should a week off that only the end year has be repeated? Today that depends on how it's stored.
-  So a holiday that moved can be dropped, and a fortnight of flu or leave can come round again.
-- Should a weekday job with a yearly shutdown count as a school? It does, and its other leave then
-  repeats too. A flag on `add` could say which it is.
-- Should a spell of leave have a longest length? It has none, so a year at home with two days away,
-  a week apart, fits a weekly roster, and the family is told that they'll never have a free week.
+None.
 
 ## Rules that must always hold
 1. Every day that I entered, leave included, reads back exactly as I entered it.
-2. A one-time change always wins over the cycle, and touches no other day and nobody else.
+2. A one-time change always wins over the cycle and any plan, and touches no other day and nobody else.
 3. A day beyond the calendar that I supplied is marked as projected wherever an answer has it.
 4. We're never told that we're together on a day when one of us is away, and no shared day is
    missed: each answer is the one that we'd get by going through the calendars day by day.
 5. A crash, a bad calendar or two commands at once never lose what was saved, and a damaged file is
    refused and never answered from.
-6. Where my roster fits and isn't outranked, past leave neither shifts my projected days nor comes
-   round again.
+6. Where my roster fits and isn't outranked, past leave neither shifts the guess nor comes round
+   again.
+7. Beyond my calendar, a day follows the newest plan that covers it, in that plan's own step, unless
+   I've changed that day or unplanned it since.
+8. Planning and unplanning never alter a recorded day, a one-time change, a day outside their span,
+   or anyone else.
 
 ## Other rules
 - A calendar's lines end with LF or CR LF. Lines that are separated by CR alone are refused.
@@ -35,6 +24,9 @@
 - A spell of leave is a whole run of days at home, including the rostered ones and any outside the
   52 weeks. If there are more than four, those with the fewest days wrong count toward the six other
   days. So does leave that the calendar itself cuts to under seven days.
+- A spell of leave has no longest length.
+- A cycle of 56 days or fewer outranks a fitting roster only if it's longer than that roster, and
+  has the period of the nearest routine.
 - Of two fitting rosters with the same length and days right, the one worked nearer that end wins.
 - An end's routine is its fitting roster. If none fits, or it's outranked, it's the fitting cycle of
   over 56 days that has four exact turns (the one with the most days right, and then the longest).
@@ -53,3 +45,13 @@
 - A day of a shared answer is projected if it's outside the calendar of anyone who was asked about.
 - Names are compared exactly, so `Sam` and `sam` are two people.
 - Undoing a day that has no change does nothing, and succeeds.
+- A one-time change wins over a plan, even if the plan is newer.
+- A pattern's count is in decimal digits, and may have leading zeros. A pattern has no spaces.
+- `plan` gives the recorded days that differ whenever its span has any recorded days, even if none
+  differs.
+- `days` says `(planned)` only if a plan decides the day, so never of a recorded or a changed one.
+  What a changed day "was" is what it would be without the change, including any plan.
+- `cycles` lists what's left of each plan as stretches, which are never joined, or cut at the
+  calendar's ends. Each has its whole shortest pattern, even if the stretch is shorter than that.
+- A plan that runs to 9999 adds under 200 bytes to the book. Books from before plans still open,
+  with the same answers.
