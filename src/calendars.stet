@@ -80,7 +80,7 @@ spec fn starts_on(line: [u8], day: Int) -> Bool {
     and time.epoch_day(date) == day
 }
 
-spec fn has_days(days: Bits, expected: [Bool]) -> Bool {
+pub spec fn has_days(days: Bits, expected: [Bool]) -> Bool {
   days.size == expected.size and every at, is_home in expected { days.bit(at) == is_home }
 }
 
