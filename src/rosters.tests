@@ -1,4 +1,4 @@
-import ./samples { calendar_of, flipped, mine, random_calendar }
+import ./samples { bits_of, calendar_of, flipped, mine, random_calendar, shifts }
 
 type Day = Int where -60 <= it <= 260
 type Days = Int where 1 <= it <= 320
@@ -16,14 +16,34 @@ test "a change wins over the cycle, an exception and a projection, until it's un
   expect roster == original
 }
 
+test "a plan decides only the days that are neither changed nor recorded, until it's unplanned" {
+  var original = Roster(calendar_of(mine.repeat(3)))
+  original.change(Span { start: 70, end: 72 }, false)
+  var roster = copy original
+  roster.plan(Span { start: -20, end: 90 }, bits_of(shifts))
+  for day in -40..110 {
+    is_planned = -20 <= day < 0 or 63 <= day < 70 or 72 <= day < 90
+    expect roster.is_home(day)
+      == if is_planned { shifts[(day + 20) % 8] == 'H' } else { original.is_home(day) }
+  }
+
+  roster.plan(all_dates, none)
+  expect roster == original
+}
+
 test "the timeline of any span has the roster's days" (
   seed: u64,
   changes: List<(Day, Bool?)>,
+  planned: List<(Day, Days, Bool)>,
   start: Day,
   size: Days,
 ) {
   var roster = Roster(random_calendar(seed, 0, 200))
   for (day, is_home) in changes { roster.change(Span { start: day, end: day + 3 }, is_home) }
+  for (day, days, is_plan) in planned {
+    roster.plan(Span { start: day, end: day + days }, if is_plan { bits_of(shifts) } else { none })
+  }
+
   span = Span { start, end: start + size }
   timeline = roster.timeline(span)
   expect timeline.span() == span
@@ -33,6 +53,12 @@ test "the timeline of any span has the roster's days" (
 test "ten thousand years are three pieces" {
   timeline = Roster(calendar_of(mine.repeat(3))).timeline(all_dates)
   expect timeline.pieces.map(piece => piece.cycle.period) == [21, 21, 21]
+}
+
+test "a plan for every date isn't expanded" {
+  var roster = Roster(calendar_of(mine.repeat(3)))
+  roster.plan(all_dates, bits_of(shifts))
+  expect roster.timeline(all_dates).pieces.map(piece => piece.cycle.period) == [8, 21, 8]
 }
 
 test "a calendar may touch the first or the last date" {

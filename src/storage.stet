@@ -10,6 +10,7 @@ import ./counting { tally }
 import ./cycles { Cycle }
 import ./periods { wrapped }
 import ./pieces { Piece }
+import ./plans { Plans }
 import ./rosters { Roster }
 import ./spans { Span, all_dates }
 import ./timelines { Timeline }
@@ -170,7 +171,7 @@ fn unpack_roster(saved: SavedRoster) -> Roster? {
 
   earlier = try unpack_cycle(saved.earlier, saved.start)
   later = try unpack_cycle(saved.later, saved.start)
-  Roster.from_parts(recorded, earlier, later, saved.changes)
+  Roster.from_parts(recorded, earlier, later, Plans(), saved.changes)
 }
 
 fn pack_piece(piece: Piece, running_count: Int) -> SavedPiece {
