@@ -52,6 +52,30 @@ spec fn SavedPiece.holds(self, piece: Piece) -> Bool {
   }
 }
 
+spec fn SavedStretch.is_valid(self) -> Bool {
+  @start < @start + @days <= all_dates.end and is_valid_pattern(@pattern)
+}
+
+spec fn SavedStretch.holds(self, stretch: Stretch) -> Bool {
+  stretch.span.start == @start
+    and stretch.span.end == @start + @days
+    and holds_cycle(@pattern, @start, stretch.cycle)
+}
+
+spec fn are_valid_plans(saved: [SavedStretch]) -> Bool {
+  opaque
+
+  (every stretch in saved { stretch.is_valid() })
+    and every at in 1..saved.size { saved[at - 1].start + saved[at - 1].days <= saved[at].start }
+}
+
+spec fn holds_plans(saved: [SavedStretch], planned: Plans) -> Bool {
+  opaque
+
+  saved.size == planned.stretches.size
+    and every at, stretch in planned.stretches { saved[at].holds(stretch) }
+}
+
 spec fn SavedRoster.start_of(self, at: Int) -> Int {
   decreases at
 
@@ -76,6 +100,7 @@ spec fn SavedRoster.is_valid(self) -> Bool {
   not @pieces.is_empty()
     and is_valid_pattern(@earlier)
     and is_valid_pattern(@later)
+    and are_valid_plans(@plans)
     and rosters.all_dated(@changes)
     and every at, piece in @pieces {
       piece.is_valid(@start_of(at)) and piece.running_count == @total_through(at)
@@ -91,6 +116,7 @@ spec fn SavedRoster.holds(self, roster: Roster) -> Bool {
     and (every day in span.start..span.end { roster.recorded.home_on(day) == @recorded_home(day) })
     and holds_cycle(@earlier, @start, roster.earlier)
     and holds_cycle(@later, @start, roster.later)
+    and holds_plans(@plans, roster.plans)
     and identical(roster.changes, @changes)
 }
 

@@ -10,7 +10,7 @@ import ./counting { tally }
 import ./cycles { Cycle }
 import ./periods { wrapped }
 import ./pieces { Piece }
-import ./plans { Plans }
+import ./plans { Plans, Stretch }
 import ./rosters { Roster }
 import ./spans { Span, all_dates }
 import ./timelines { Timeline }
@@ -25,6 +25,7 @@ data SavedRoster {
   earlier: SavedPattern,  // Both projections are written as from `start`.
   later: SavedPattern,
   changes: Map<Int, Bool>,
+  plans: List<SavedStretch> = [],
 }
 
 data SavedPiece {
@@ -33,6 +34,8 @@ data SavedPiece {
   gaps: List<u32>,  // How many ordinary days come before each exception, since the one before it.
   running_count: u32,  // The days at home in this piece and the earlier ones.
 }
+
+data SavedStretch { start: DayNumber, days: u32, pattern: SavedPattern }
 
 // A period, and that many bits, lowest first.
 type SavedPattern = (u32, List<u8>)
@@ -43,7 +46,7 @@ pub Damaged is Shown {
   fn text(self) -> Text { "the book is damaged, or that file isn't a book" }
 }
 
-// Whether two books have the same people, with the same calendars, projections and changes.
+// Whether two books have the same people, with the same calendars, guesses, plans and changes.
 pub spec fn same_days(a: Book, b: Book) -> Bool {
   every name: Text {
     match (a.people.get(name), b.people.get(name)) {
@@ -51,6 +54,8 @@ pub spec fn same_days(a: Book, b: Book) -> Bool {
         and first.changes == second.changes
         and every day: Int {
           first.home_unchanged_on(day) == second.home_unchanged_on(day)
+            and first.home_unplanned_on(day) == second.home_unplanned_on(day)
+            and first.plans.home_on(day) == second.plans.home_on(day)
         }
       (none, none) => true
       else => false
@@ -136,6 +141,7 @@ fn pack_roster(roster: Roster) -> SavedRoster {
     earlier: pack_cycle(roster.earlier, start),
     later: pack_cycle(roster.later, start),
     changes: roster.changes,
+    plans: pack_plans(roster.plans),
   }
 
   proof pieces_make_timeline(saved, roster.recorded)
@@ -171,7 +177,43 @@ fn unpack_roster(saved: SavedRoster) -> Roster? {
 
   earlier = try unpack_cycle(saved.earlier, saved.start)
   later = try unpack_cycle(saved.later, saved.start)
-  Roster.from_parts(recorded, earlier, later, Plans(), saved.changes)
+  Roster.from_parts(recorded, earlier, later, try unpack_plans(saved.plans), saved.changes)
+}
+
+fn pack_plans(planned: Plans) -> List<SavedStretch> {
+  claim are_valid_plans(result) and holds_plans(result, planned)
+
+  planned.stretches.map(pack_stretch)
+}
+
+fn unpack_plans(saved: [SavedStretch]) -> Plans? {
+  claim (result is not none) == are_valid_plans(saved)
+  claim if result is some(planned) { holds_plans(saved, planned) }
+
+  var unpacked = List<Stretch>()
+  for packed in saved {
+    stretch = try unpack_stretch(packed)
+    if unpacked.last() is some(last) and last.span.end > stretch.span.start { return none }
+    unpacked.push(stretch)
+  }
+
+  Plans(unpacked)
+}
+
+fn pack_stretch(stretch: Stretch) -> SavedStretch {
+  claim result.is_valid() and result.holds(stretch)
+
+  start = stretch.span.start
+  SavedStretch { start, days: u32(stretch.span.size()), pattern: pack_cycle(stretch.cycle, start) }
+}
+
+fn unpack_stretch(saved: SavedStretch) -> Stretch? {
+  claim (result is not none) == saved.is_valid()
+  claim if result is some(stretch) { saved.holds(stretch) }
+
+  span = Span { start: saved.start, end: saved.start + saved.days }
+  if span.is_empty() or span.end > all_dates.end { return none }
+  Stretch { span, cycle: try unpack_cycle(saved.pattern, saved.start) }
 }
 
 fn pack_piece(piece: Piece, running_count: Int) -> SavedPiece {

@@ -1,4 +1,4 @@
-import ./samples { calendar_of, flipped, mine, random_calendar }
+import ./samples { bits_of, calendar_of, flipped, mine, random_calendar, shifts }
 
 type Start = Int where all_dates.start <= it <= all_dates.end - 500
 type Days = Int where 1 <= it <= 500
@@ -14,6 +14,28 @@ test "every day is the same after saving" (seed: u64, start: Start, size: Days, 
   loaded = book.roster("sam")
   expect loaded.recorded == roster.recorded and loaded.changes == roster.changes
   for day in start - 400..start + size + 400 { expect loaded.is_home(day) == roster.is_home(day) }
+}
+
+test "every stretch of a plan is the same after saving" (
+  seed: u64,
+  start: Start,
+  steps: List<(Days, Days, Bool)>,
+) {
+  var roster = miner()
+  for (first, size, is_plan) in steps {
+    span = Span { start: start + first - 1, end: min(start + first + size, all_dates.end) }
+    roster.plan(span, if is_plan { random_calendar(seed, 0, min(size, 366)).days } else { none })
+  }
+
+  loaded = decode(encode(book_of(roster))).roster("sam").plans
+  expect loaded.stretches.map(it => it.span) == roster.plans.stretches.map(it => it.span)
+  for day in start - 1..start + 1000 { expect loaded.is_home(day) == roster.plans.is_home(day) }
+}
+
+test "the longest plan adds under 200 bytes" {
+  var roster = miner()
+  roster.plan(all_dates, bits_of("H" + ".".repeat(365)))
+  expect encode(book_of(roster)).size - encode(book_of(miner())).size < 200
 }
 
 test "ten years at the mine, worked by hand" {
@@ -53,10 +75,31 @@ test "an impossible roster is refused, whatever its checksum" {
   expect unpack_roster(saved) is none
 }
 
+type PlanFault = no_days | too_late | no_period | overlap | order
+
+test "impossible plans are refused, whatever their checksum" {
+  var roster = miner()
+  roster.plan(all_dates, bits_of(mine))
+  roster.plan(Span { start: 5, end: 9 }, bits_of(shifts))
+  var saved = pack_roster(roster)
+  expect unpack_roster(saved) is not none
+  match each(PlanFault.all) {
+    :no_days => saved.plans[1].days = 0
+    :too_late => saved.plans[2].days += 1
+    :no_period => saved.plans[0].pattern = (0, [])
+    :overlap => saved.plans[1].days += 1
+    :order => saved.plans.swap(0, 2)
+  }
+
+  expect unpack_roster(saved) is none
+}
+
 // Only a checksum that's right gets a damaged book as far as the unpacking.
 test "with any byte wrong and its checksum mended, a book is refused or can be used" {
   var roster = Roster(calendar_of(flipped(mine.repeat(9), [3, 50]) + "H.".repeat(40)))
   roster.change(Span { start: 5, end: 7 }, true)
+  roster.plan(Span { start: -9, end: all_dates.end }, bits_of(shifts))
+  roster.plan(Span { start: 300, end: 310 }, none)
   contents = encode(book_of(roster))
   for at in 0..contents.size - 4 {
     for byte in [0, 1, 0x17, 0x18, 0x1a, 0x3a, 0x7f, 0xff, contents[at] ^ 1] {
