@@ -2,6 +2,7 @@
 import ./cycles { Cycle }
 import ./labels
 import ./rosters { Roster }
+import ./spans { Span }
 
 const days_per_line = 70
 
@@ -12,6 +13,24 @@ pub fn summary(name: Str, roster: Roster) -> Text {
   exception_count = roster.recorded.pieces.sum(piece => piece.exceptions.size)
   exceptions = exception_count.with_noun("exception", "exceptions")
   "{name}: {days} from {labels.dates(span, span)}, in {pieces} with {exceptions}"
+}
+
+// Describes a span that has just been planned. Many days that differ suggest a wrong start.
+pub fn plan_summary(name: Str, roster: Roster, span: Span) -> Text {
+  known = roster.recorded.span()
+  var line = "{name}: planned {labels.dates(span, known)}"
+  compared = span.overlap(known)
+  if compared.is_empty() { return line }
+
+  var differing = 0
+  for day in compared.start..compared.end {
+    differing += Int(roster.plans.is_home(day) != roster.recorded.is_home(day))
+  }
+
+  line.add(
+    ", recorded days that differ: {differing.with_commas()} of {compared.size().with_commas()}"
+  )
+  line
 }
 
 pub fn describe(name: Str, roster: Roster) -> List<Text> {

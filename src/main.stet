@@ -13,6 +13,7 @@ import ./calendars
 import ./discovery
 import ./labels
 import ./listing
+import ./patterns
 import ./rosters { Roster }
 import ./spans { Span, all_dates }
 import ./storage
@@ -26,20 +27,30 @@ data Options { book: cli.File, command: Command }
 Options is cli.Cli { book as "BOOK", command as "COMMAND" }
 
 type Command =
-  | add(name: Name, calendar: cli.FileOrDash)    // add someone's calendar, or replace it
-  | days(name: Name, first: Date?, last: Date?)  // print their calendar, one day or a span
-  | cycles(name: Name?)                          // show the cycles and exceptions that were found
-  | change(name: Name, Change)                   // make a one-time change, to home or away
-  | undo(name: Name, first: Date, last: Date?)   // take back the changes to a day or a span
-  | remove(name: Name)                           // remove someone's calendar and changes
-  | count(first: Date, last: Date, Count)        // count the days together in a span
-  | nth(n: Positive, Nth)                        // find the Nth day together
-  | free(Free)                                   // find the next free week together
+  | add(name: Name, calendar: cli.FileOrDash)     // add someone's calendar, or replace it
+  | days(name: Name, first: Date?, last: Date?)   // print their calendar, one day or a span
+  | cycles(name: Name?)                           // show the cycles and exceptions that were found
+  | change(name: Name, Change)                    // make a one-time change, to home or away
+  | undo(name: Name, first: Date, last: Date?)    // take back the changes to a day or a span
+  | plan(name: Name, Plan)                        // state a pattern, until LAST or for good
+  | unplan(name: Name, first: Date, last: Date?)  // take the plans off, until LAST or for good
+  | remove(name: Name)                            // remove someone's calendar, plans and changes
+  | count(first: Date, last: Date, Count)         // count the days together in a span
+  | nth(n: Positive, Nth)                         // find the Nth day together
+  | free(Free)                                    // find the next free week together
 
 data Change { place: Place, first: Date, last: Date? }
 type Place = home | away
 
 Change is cli.Cli { place as "PLACE", first as "FIRST", last as "LAST" }
+
+data Plan {
+  pattern: Text,  // such as 14a7h or .....HH, where a or a dot is away, and h or H is home
+  first: Date,
+  last: Date?,
+}
+
+Plan is cli.Cli { pattern as "PATTERN", first as "FIRST", last as "LAST" }
 
 data Count {
   who: List<Name>,  // a person to include, rather than everyone
@@ -81,7 +92,15 @@ fn main() -> u8 {
 
 fn run(path: Path, command: Command) {
   // Asking never changes the book, and no command saves it twice.
-  claim if command is not :add(..) | :change(..) | :undo(..) | :remove(..) { update never called }
+  claim if command is not :add(..)
+      | :change(..)
+      | :undo(..)
+      | :plan(..)
+      | :unplan(..)
+      | :remove(..) {
+    update never called
+  }
+
   claim update.calls.size <= 1
 
   match command {
@@ -102,6 +121,8 @@ fn run(path: Path, command: Command) {
     }
     :change(name, to) => change_days(path, name, span_of(to.first, to.last), to.place is :home)
     :undo(name, first, last) => change_days(path, name, span_of(first, last), none)
+    :plan(name, to) => plan(path, name, to.pattern, span_from(to.first, to.last))
+    :unplan(name, first, last) => unplan(path, name, span_from(first, last))
     :remove(name) => update(path, (edit book) => book.remove(name))
     :count(first, last, options) => {
       Console.print(combine(path, options.who, span_of(first, last)).count())
@@ -148,6 +169,29 @@ fn change_days(path: Path, name: Str, span: Span, is_home: Bool?) {
   update(path, (edit book) => book.change(name, span, is_home))
 }
 
+fn plan(path: Path, name: Str, text: Str, span: Span) {
+  // A bad pattern saves nothing, and a good one is planned for just that person and span.
+  claim before update(_, _) { patterns.parse returned _ }
+  claim before Book.plan(_, person, days, pattern) {
+    person == name
+      and days == span
+      and any patterns.parse(_) returned parsed { identical(pattern, parsed) }
+  }
+
+  pattern = patterns.parse(text)
+  var summary = ""
+  update(path, (edit book) => {
+    book.plan(name, span, pattern)
+    summary = listing.plan_summary(name, book.roster(name), span)
+  })
+
+  Console.print(summary)
+}
+
+fn unplan(path: Path, name: Str, span: Span) {
+  update(path, (edit book) => book.plan(name, span, none))
+}
+
 fn print_days(roster: Roster, span: Span) {
   for day in span.start..span.end { Console.print(labels.day_line(roster, day)) }
 }
@@ -161,6 +205,16 @@ fn span_of(first: Date, last: Date?) -> Span {
   through = last else first
   if through.is_before(first) { fail error.other("the last date is before the first") }
   Span.through(first, through)
+}
+
+// With no last date, the span runs through 9999-12-31.
+fn span_from(first: Date, last: Date?) -> Span {
+  claim if succeeds {
+    result.start == first.day_number()
+      and result.end == if last is some(date) { date.day_number() + 1 } else { all_dates.end }
+  }
+
+  span_of(first, last else Date.from_day_number(all_dates.end - 1))
 }
 
 // Returns every day from this one on, or from today.

@@ -173,6 +173,64 @@ test "a saved book keeps its projections until the calendar is added again" with
   })
 }
 
+test "a plan says how many of its recorded days differ, whatever has been changed" with scenarios {
+  with_book(() => {
+    _ = printed("change sam home 2027-01-05 2027-01-06")
+    expect printed("plan sam 14a7h 2026-12-14 2027-03-28")
+      == "sam: planned 2026-12-14 (projected) to 2027-03-28, recorded days that differ: 1 of 84\n"
+    expect printed("plan sam h 2027-03-28")
+      == "sam: planned 2027-03-28 to 9999-12-31 (projected), recorded days that differ: 0 of 1\n"
+    expect printed("plan sam h 2027-01-03 2027-01-03")
+      == "sam: planned 2027-01-03 (projected) to 2027-01-03 (projected)\n"
+
+    _ = added("long", mine.repeat(100))
+    expect printed("plan long h 0000-01-01")
+      == "long: planned 0000-01-01 (projected) to 9999-12-31 (projected), "
+        + "recorded days that differ: 1,400 of 2,100\n"
+  })
+}
+
+test "the questions follow a plan on both sides, until it's unplanned" with scenarios {
+  with_book(() => {
+    expect printed("unplan sam 2027-01-01") == ""
+    guessed = printed("count 0000-01-01 9999-12-31")
+    _ = printed("plan sam a9h 2026-12-20")
+    expect printed("count 2026-12-20 2027-01-17")
+      == "13 days together from 2026-12-20 (projected) to 2027-01-17: 0 recorded, 13 projected\n"
+    expect printed("nth 2 --from 2027-03-29") == "2027-03-31 (projected)\n"
+    expect printed("free --days 9 --from 2027-03-29")
+      == "2027-03-31 (projected) to 2027-04-08 (projected)\n"
+    expect printed("days sam") == sam()
+
+    expect printed("unplan sam 2026-12-20") == ""
+    expect printed("count 0000-01-01 9999-12-31") == guessed
+  })
+}
+
+test "a plan that can't be made saves nothing" with scenarios {
+  with_book(() => {
+    before = read_file_bytes("book")
+    expect run_command("book plan sam {each("14x", "14a7")} 2027-04-01")
+      == refused("expected a pattern, such as 14a7h or .....HH")
+    expect run_command("book plan sam 0h 2027-04-01")
+      == refused("a count in a pattern has to be 1 or more")
+    expect run_command("book plan sam 366ah 2027-04-01")
+      == refused("a pattern has to total 1 to 366 days")
+    for command in ["plan sam h", "unplan sam"] {
+      expect run_command("book {command} 2027-04-02 2027-04-01")
+        == refused("the last date is before the first")
+      expect run_command("book {command} 2027-02-30").exit_code == 2
+    }
+
+    for command in ["plan pat h 2027-04-01", "unplan pat 2027-04-01"] {
+      expect run_command("book {command}") == refused("the book has no calendar for pat")
+      expect run_command("new {command}") == refused("the book has no calendar for pat")
+    }
+
+    expect read_file_bytes("book") == before and read_file_bytes("new") is none
+  })
+}
+
 // A model of someone whose roster is plain to see, so that their projected days are known too.
 data Person { turn: Text, start: Int, end: Int, swapped: Int, changes: Map<Int, Bool> = Map() }
 
@@ -331,6 +389,8 @@ table Writer  | arguments: Str {
   replace_sam | "book add sam jo.txt"
   change      | "book change sam home 2027-01-05"
   undo        | "book undo sam 2027-01-05"
+  plan        | "book plan sam 6h8a 2027-03-22"
+  unplan      | "book unplan sam 2027-04-01 2027-04-09"
   remove      | "book remove sam"
 }
 
@@ -350,6 +410,7 @@ test "whatever fails, the book is the old one or the new one" with scenarios {
   writer = each(Writer.all)
   with_book(() => {
     _ = printed("change sam away 2027-01-05")  // This gives `undo` something to take back.
+    _ = printed("plan sam h 2027-03-29")       // This does the same for `unplan`.
     check_all_or_nothing(writer.arguments, reads: ["book days sam", "book cycles"])
   })
 }
