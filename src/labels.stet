@@ -30,8 +30,10 @@ pub fn dates(span: Span, recorded: Span) -> Text {
 pub fn day_line(roster: Roster, day: Int) -> Text {
   spec is_recorded = roster.recorded.span().start <= day < roster.recorded.span().end
   spec usual = if roster.home_unchanged_on(day) { "home" } else { "away" }
+  spec is_planned = not is_recorded and roster.plans.home_on(day) is not none
   claim result
     == marked(day, is_recorded) + match roster.changes.get(day) {
+      none if is_planned => " {usual} (planned)"
       none => " {usual}"
       some(true) => " home (changed, was {usual})"
       some(false) => " away (changed, was {usual})"
@@ -41,6 +43,8 @@ pub fn day_line(roster: Roster, day: Int) -> Text {
   line.add(" {word(roster.is_home(day))}")
   if roster.changes.has(day) {
     line.add(" (changed, was {word(roster.is_home_unchanged(day))})")
+  } else if not roster.recorded.span().has(day) and roster.plans.is_home(day) is not none {
+    line.add(" (planned)")
   }
 
   line

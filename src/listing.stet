@@ -1,5 +1,5 @@
 // Describes how a roster is stored.
-import ./cycles { Cycle }
+import ./cycles { Cycle, shortest_pattern }
 import ./labels
 import ./rosters { Roster }
 import ./spans { Span }
@@ -50,6 +50,13 @@ pub fn describe(name: Str, roster: Roster) -> List<Text> {
 
   lines.push("  later days (projected): {cycle_title(roster.later)}")
   lines.append(picture(roster.later, known.end))
+  for stretch in roster.plans.stretches {
+    start = stretch.span.start
+    cycle = Cycle(start, shortest_pattern(stretch.cycle.pattern_from(start)))
+    lines.push("  planned {labels.dates(stretch.span, known)}: {cycle_title(cycle)}")
+    lines.append(picture(cycle, start))
+  }
+
   for day in roster.changes.keys().sorted() { lines.push("  {labels.day_line(roster, day)}") }
   lines
 }

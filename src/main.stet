@@ -29,7 +29,7 @@ Options is cli.Cli { book as "BOOK", command as "COMMAND" }
 type Command =
   | add(name: Name, calendar: cli.FileOrDash)     // add someone's calendar, or replace it
   | days(name: Name, first: Date?, last: Date?)   // print their calendar, one day or a span
-  | cycles(name: Name?)                           // show the cycles and exceptions that were found
+  | cycles(name: Name?)                           // show the cycles, exceptions and plans
   | change(name: Name, Change)                    // make a one-time change, to home or away
   | undo(name: Name, first: Date, last: Date?)    // take back the changes to a day or a span
   | plan(name: Name, Plan)                        // state a pattern, until LAST or for good

@@ -164,6 +164,7 @@ test "a saved book keeps its projections until the calendar is added again" with
     write_file("book", codec.from_hex(saved) else panic("not hex"))
     _ = printed("add jo jo.txt")
     _ = printed("change mine home 2028-01-01")
+    _ = printed("plan mine 7a7h 2027-06-07")
     expect printed("days mine") == written(year_at_the_mine(), "2026-01-05")
     expect printed("nth 1 --from 2027-01-04 --who mine") == "2027-01-18 (projected)\n"
 
@@ -204,6 +205,88 @@ test "the questions follow a plan on both sides, until it's unplanned" with scen
 
     expect printed("unplan sam 2026-12-20") == ""
     expect printed("count 0000-01-01 9999-12-31") == guessed
+  })
+}
+
+test "a change of crew, with leave, an unplanned day and a change" with scenarios {
+  scenarios.run(main, autostart: false, () => {
+    expect printed("add sam -", input: written(mine.repeat(2), "2027-01-04"))
+      == "sam: 42 days from 2027-01-04 to 2027-02-14, in 1 piece with 0 exceptions\n"
+    expect printed("plan sam 6h8a 2027-02-08")
+      == "sam: planned 2027-02-08 to 9999-12-31 (projected), recorded days that differ: 1 of 7\n"
+    expect printed("plan sam HH 2027-02-17 2027-02-19")
+      == "sam: planned 2027-02-17 (projected) to 2027-02-19 (projected)\n"
+    expect printed("unplan sam 2027-02-22 2027-02-22") == ""
+    expect printed("change sam away 2027-02-23") == ""
+    expect printed("days sam 2027-02-14 2027-02-24") == """
+      2027-02-14 home
+      2027-02-15 (projected) away (planned)
+      2027-02-16 (projected) away (planned)
+      2027-02-17 (projected) home (planned)
+      2027-02-18 (projected) home (planned)
+      2027-02-19 (projected) home (planned)
+      2027-02-20 (projected) away (planned)
+      2027-02-21 (projected) away (planned)
+      2027-02-22 (projected) away
+      2027-02-23 (projected) away (changed, was home)
+      2027-02-24 (projected) home (planned)
+
+      """
+    expect printed("cycles sam") == """
+      sam: 42 days from 2027-01-04 to 2027-02-14, in 1 piece with 0 exceptions
+        earlier days (projected): 21-day cycle
+          ..............HHHHHHH
+        2027-01-04 to 2027-02-14: 21-day cycle, 14 at home so far
+          ..............HHHHHHH
+        later days (projected): 21-day cycle
+          ..............HHHHHHH
+        planned 2027-02-08 to 2027-02-16 (projected): 14-day cycle
+          HHHHHH........
+        planned 2027-02-17 (projected) to 2027-02-19 (projected): all home
+        planned 2027-02-20 (projected) to 2027-02-21 (projected): 14-day cycle
+          ..HHHHHH......
+        planned 2027-02-23 (projected) to 9999-12-31 (projected): 14-day cycle
+          HHHHH........H
+        2027-02-23 (projected) away (changed, was home)
+
+      """
+    expect printed("count 2027-02-01 9999-12-31")
+      == "1,248,020 days together from 2027-02-01 to 9999-12-31 (projected): "
+        + "7 recorded, 1,248,013 projected\n"
+  })
+}
+
+test "a plan is listed by its shortest pattern, and isn't joined to the next" with scenarios {
+  with_book(() => {
+    _ = printed("plan sam 2ah2ah 2026-12-31 2027-04-01")
+    _ = printed("plan sam 9a 2027-04-02 2027-04-03")
+    _ = printed("plan sam . 2027-04-04")
+    expect printed("cycles").lines().last_items(4) == [
+      "  planned 2026-12-31 (projected) to 2027-04-01 (projected): 3-day cycle",
+      "    ..H",
+      "  planned 2027-04-02 (projected) to 2027-04-03 (projected): all away",
+      "  planned 2027-04-04 (projected) to 9999-12-31 (projected): all away",
+    ]
+  })
+}
+
+test "a plan outlives a new calendar, even under recorded days, but not `remove`" with scenarios {
+  with_book(() => {
+    _ = printed("plan sam ha 2027-03-21 2027-03-23")
+    expect printed("days sam 2027-03-21 2027-03-22") == "2027-03-21 away\n2027-03-22 home\n"
+
+    _ = printed("add sam jo.txt")
+    expect printed("days sam 2027-03-21 2027-03-24") == """
+      2027-03-21 home
+      2027-03-22 (projected) away (planned)
+      2027-03-23 (projected) home (planned)
+      2027-03-24 (projected) away
+
+      """
+
+    _ = printed("remove sam")
+    _ = printed("add sam jo.txt")
+    expect printed("days sam 2027-03-23") == "2027-03-23 (projected) away\n"
   })
 }
 
