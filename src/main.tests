@@ -5,7 +5,7 @@ import server/scenarios {
   CommandResult, check_all_or_nothing, check_concurrent, read_file, read_file_bytes, run_command,
   write_file,
 }
-import ./samples { day_of, flipped, mine, shifts, with_leave, worked, written }
+import ./samples { day_of, flipped, mine, shifts, weekdays, with_leave, worked, written }
 
 // Sam's calendar ends on 2027-03-28, and Jo's on 2027-03-21.
 fn sam() -> Text { written(flipped(mine.repeat(4), [26]), "2027-01-04") }
@@ -315,13 +315,41 @@ test "a plan that can't be made saves nothing" with scenarios {
 }
 
 // A model of someone whose roster is plain to see, so that their projected days are known too.
-data Person { turn: Text, start: Int, end: Int, swapped: Int, changes: Map<Int, Bool> = Map() }
+data Person {
+  turn: Text,
+  start: Int,
+  end: Int,
+  swapped: Int,
+  changes: Map<Int, Bool> = Map(),
+  statements: List<Statement> = [],  // Every plan and unplan, oldest first.
+}
+
+data Statement { first: Int, last: Int?, picture: Text? }
 
 fn Person.is_usually_home(self, day: Int) -> Bool {
   (@turn[day.floor_mod(@turn.size)] == 'H') != (day == @swapped)
 }
 
-fn Person.is_home(self, day: Int) -> Bool { @changes.get(day) else @is_usually_home(day) }
+fn Person.planned(self, day: Int) -> Bool? {
+  if @start <= day < @end { return none }
+  newest = try @statements.last_where(it => it.first <= day <= (it.last else day))
+  picture = try newest.picture
+  picture[(day - newest.first) % picture.size] == 'H'
+}
+
+fn Person.is_home(self, day: Int) -> Bool {
+  @changes.get(day) else @planned(day) else @is_usually_home(day)
+}
+
+fn Person.line(self, day: Int) -> Text {
+  usual = if @planned(day) else @is_usually_home(day) { "home" } else { "away" }
+  marked([self], day) + match @changes.get(day) {
+    some(true) => " home (changed, was {usual})\n"
+    some(false) => " away (changed, was {usual})\n"
+    none if @planned(day) is not none => " {usual} (planned)\n"
+    none => " {usual}\n"
+  }
+}
 
 fn Person.calendar(self) -> Text {
   days = List.filled_by(@end - @start, at => if @is_usually_home(@start + at) { "H" } else { "." })
@@ -352,7 +380,11 @@ fn take_random_step(edit rng: random.Rng, edit people: Map<Text, Person>) {
       swapped: start + rng.below(20),
     }
 
-    if people.get(name) is some(was) { person.changes = was.changes }
+    if people.get(name) is some(was) {
+      person.changes = was.changes
+      person.statements = was.statements
+    }
+
     _ = printed("add {name} -", input: person.calendar())
     people[name] = person
   } else if action == 1 and people.size > 1 {
@@ -368,13 +400,47 @@ fn take_random_step(edit rng: random.Rng, edit people: Map<Text, Person>) {
   }
 }
 
+// Runs `plan` or `unplan`, and does the same to the model.
+fn take_planning_step(edit rng: random.Rng, edit people: Map<Text, Person>) {
+  name = people.keys()[rng.below(people.size)]
+  edit person = people[name]
+  first = rng.between(-40, 130)
+  last: Int? = if rng.below(4) == 0 { none } else { first + rng.below(20) }
+  dates = date_of(first) + (last.map(day => " {date_of(day)}") else "")
+  if rng.below(3) == 0 {
+    expect printed("unplan {name} {dates}") == ""
+    person.statements.push(Statement { first, last, picture: none })
+    return
+  }
+
+  (pattern, picture) =
+    [("14a7h", mine), ("5.HH", weekdays), ("haha", "H."), ("h", "H"), ("3a", ".")][rng.below(5)]
+  end = last.map(day => marked([person], day)) else "9999-12-31 (projected)"
+  var summary = "{name}: planned {marked([person], first)} to {end}"
+  recorded = List
+    .filled_by(person.end - person.start, at => person.start + at)
+    .filter(day => first <= day <= (last else day))
+  differing = recorded.count(
+    day => person.is_usually_home(day) != (picture[(day - first) % picture.size] == 'H')
+  )
+  if not recorded.is_empty() {
+    summary.add(", recorded days that differ: {differing} of {recorded.size}")
+  }
+
+  expect printed("plan {name} {pattern} {dates}") == "{summary}\n"
+  person.statements.push(Statement { first, last, picture })
+}
+
 // Asks each kind of question about these people, who are chosen by the options in `who`.
 fn expect_answers(edit rng: random.Rng, people: [Person], who: Str) {
   first = rng.between(-30, 140)
   last = first + rng.below(100)
 
-  // After day 150 the rosters only repeat, and they're back in step every 840 days.
-  shared = List.filled_by(2000, at => first + at).filter(day => people.all(one => one.is_home(day)))
+  // After day 150 the rosters and plans only repeat, and they're back in step every 840 days. So if
+  // they share any day after that, these days have the 30th.
+  shared = List
+    .filled_by(200 + 30 * 840, at => first + at)
+    .filter(day => people.all(one => one.is_home(day)))
 
   total = shared.count(day => day <= last)
   recorded = shared.count(day => day <= last and is_recorded(people, day))
@@ -386,12 +452,15 @@ fn expect_answers(edit rng: random.Rng, people: [Person], who: Str) {
   expect printed("count {date_of(first)} {date_of(last)}{who}") == "{count}\n"
 
   n = rng.between(1, 30)
-  expect printed("nth {n} --from {date_of(first)}{who}") == "{marked(people, shared[n - 1])}\n"
+  not_found =
+    refused("there's none from {marked(people, first)} to 9999-12-31 (projected)", exit_code: 1)
+  expect run_command("book nth {n} --from {date_of(first)}{who}")
+    == (shared.get(n - 1).map(day => CommandResult { stdout: "{marked(people, day)}\n" })
+      else not_found)
 
   days = rng.between(1, 8)
   free = run_command("book free --days {days} --from {date_of(first)}{who}")
-  var expected =
-    refused("there's none from {marked(people, first)} to 9999-12-31 (projected)", exit_code: 1)
+  var expected = not_found
   for at, day in reverse shared {
     if shared.get(at + days - 1) == day + days - 1 {
       expected = CommandResult {
@@ -417,6 +486,23 @@ test "after any commands, each answer is the one that the calendars give day by 
       named.map(name => people[name]),
       named.map(name => " --who {name}").join(""),
     )
+  })
+}
+
+test "after any plans too, each day and each answer is the model's" (seed: u64) with scenarios {
+  set_time_limit(120s)
+  scenarios.run(main, autostart: false, () => {
+    var rng = random.new(seed), people = Map<Text, Person>()
+    for _ in 0..7 {
+      take_random_step(edit rng, edit people)
+      take_planning_step(edit rng, edit people)
+    }
+
+    expect_answers(edit rng, people.values(), "")
+    for name, person in people {
+      expect printed("days {name} {date_of(-45)} {date_of(174)}")
+        == List.filled_by(220, at => person.line(at - 45)).join("")
+    }
   })
 }
 

@@ -47,3 +47,21 @@ roster("change", "noise", "home", "0000-01-01", "9999-12-31")
 check_questions([day for day in DAYS if mine[day] and shifts[day]])
 roster("undo", "noise", "0000-01-01", "9999-12-31")
 check_questions(all_three)
+
+# A plan under ten thousand recorded years shows only once a short calendar has replaced them.
+size = os.path.getsize("book")
+planned = [day % 366 >= 100 for day in DAYS]
+differing = sum(was != now for was, now in zip(noise, planned))
+summary = roster("plan", "noise", "100a266h", DATES[0])
+assert summary == (
+    f"noise: planned {DATES[0]} to {DATES[-1]}, recorded days that differ: {differing:,} of {len(DAYS):,}\n"
+), summary
+assert os.path.getsize("book") < size + 200, "a plan shouldn't be expanded"
+check_questions(all_three)
+
+roster("add", "noise", "-", calendar=f"{DATES[0]} away\n")
+roster("unplan", "noise", DATES[1_000_000], DATES[1_999_999])
+shared = [day for day in DAYS if mine[day] and shifts[day] and planned[day] and day // 1_000_000 != 1]
+count = roster("count", DATES[0], DATES[-1])
+assert count.endswith(f": 0 recorded, {len(shared):,} projected\n"), count
+assert roster("nth", len(shared), "--from", DATES[0]) == f"{DATES[shared[-1]]} (projected)\n"
