@@ -74,7 +74,13 @@ pub fn Plans.laid_over(self, guess: Cycle, span: Span) -> Timeline {
   }
 
   var parts = List<Piece>(), start = span.start
-  for stretch in @within(span) {
+  inside = @within(span)
+  for at, stretch in inside {
+    invariant start == if at == 0 { span.start } else { inside[at - 1].span.end }
+    invariant start == timelines.end_of(parts, span.start)
+    invariant parts.is_empty() or parts[0].span.start == span.start
+    invariant every part in parts { @agrees_with(part, guess) }
+
     gap = Span { start, end: stretch.span.start }
     if not gap.is_empty() { parts.push(Piece(gap, guess)) }
     parts.push(Piece(stretch.span, stretch.cycle))
@@ -82,7 +88,15 @@ pub fn Plans.laid_over(self, guess: Cycle, span: Span) -> Timeline {
   }
 
   if start < span.end { parts.push(Piece(Span { start, end: span.end }, guess)) }
-  Timeline(parts)
+  timeline = Timeline(parts)
+  proof timelines.follows_pieces(timeline, day => @home_on(day) else guess.home_on(day))
+  timeline
+}
+
+spec fn Plans.agrees_with(self, part: Piece, guess: Cycle) -> Bool {
+  every day in part.span.start..part.span.end {
+    part.home_on(day) == (@home_on(day) else guess.home_on(day))
+  }
 }
 
 // Returns the stretches, cut down to the span.
@@ -99,7 +113,13 @@ fn Plans.within(self, span: Span) -> List<Stretch> {
   }
 
   var cut = List<Stretch>()
-  for stretch in @stretches {
+  for at, stretch in @stretches {
+    invariant every day in span.start..span.end {
+      every is_home: Bool {
+        has_day(cut, day, is_home) == has_day(@stretches[..at], day, is_home)
+      }
+    }
+
     inside = stretch.span.overlap(span)
     if not inside.is_empty() { cut.push(Stretch { span: inside, cycle: stretch.cycle }) }
   }
