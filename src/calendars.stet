@@ -134,7 +134,6 @@ fn parse_line(line: [u8], edit start: Int?, edit days: Bits) fails Problem {
   if date.day_number() < expected { fail :out_of_order(date) }
   if date.day_number() > expected { fail :missing_day(Date.from_day_number(expected)) }
 
-  prove starts_on(line, expected)
   loop {
     invariant 0 <= at <= line.find_or_end('#')
       and is_extended(old days, days, words_before(line, at))

@@ -55,7 +55,6 @@ pub fn Cycle.new(anchor: DayNumber, take pattern: Bits) -> Cycle {
 
   // A short pattern doubles each time, so every push starts at a multiple of the period.
   while pattern.size < period + 64 {
-    invariant pattern.size >= period
     invariant every at in 0..pattern.size {
       pattern.bit(at) == (old pattern).bit(wrapped(at, period))
     }

@@ -92,6 +92,7 @@ fn Search.cross_cycle(edit self, cycle: Cycle, span: Span, timeline: ProofOnly<T
 
   var away = cycle.find(false, span) else return
   while not @fits_before(away) {
+    // The search has missed no run before this day away.
     invariant @size == old @size and @has_crossed(timeline, away)
     invariant span.has(away) and not cycle.home_on(away)
 

@@ -153,7 +153,6 @@ proof fn pieces_make_timeline(saved: SavedRoster, timeline: Timeline) {
     timeline.home_on(day) == saved.recorded_home(day)
   } by {
     unfold saved.recorded_home(day)
-    unfold timelines.home_in(timeline.pieces, day)
   }
 }
 
