@@ -1,11 +1,14 @@
 # Notes
 
 ## Open questions
-None.
+- Does "adds under 200 bytes" include bringing an old book up to date? A plan adds at most about 70.
+  But the first save of a book from before plans also adds 3 bytes for each person, so with over 40
+  people that one save can pass 200.
 
 ## Rules that must always hold
 1. Every day that I entered, leave included, reads back exactly as I entered it.
-2. A one-time change always wins over the cycle and any plan, and touches no other day and nobody else.
+2. A one-time change always wins over the cycle and any plan, and touches no other day and nobody
+   else.
 3. A day beyond the calendar that I supplied is marked as projected wherever an answer has it.
 4. We're never told that we're together on a day when one of us is away, and no shared day is
    missed: each answer is the one that we'd get by going through the calendars day by day.
@@ -54,4 +57,4 @@ None.
 - `cycles` lists what's left of each plan as stretches, which are never joined, or cut at the
   calendar's ends. Each has its whole shortest pattern, even if the stretch is shorter than that.
 - A plan that runs to 9999 adds under 200 bytes to the book. Books from before plans still open,
-  with the same answers.
+  with the same answers. Once this version has saved a book, earlier versions refuse it.

@@ -33,9 +33,44 @@ with none left out, so a blank cell (two commas or two tabs) before a word is re
     2027-01-04,away
     2027-01-05 away away home   # the 5th, 6th and 7th
 
+## Plans
+A plan states days that no calendar shows yet. Its pattern is a row of marks, each with an optional
+count: `a` or `.` is away, and `h` or `H` is home. It totals 1 to 366 days, starts on FIRST, and
+repeats through LAST, or through 9999-12-31. Here Sam changes crew, and flies out on 17 January:
+
+    $ roster family.book plan sam 14a7h 2028-01-17
+    sam: planned 2028-01-17 (projected) to 9999-12-31 (projected)
+    $ roster family.book days sam 2028-01-30 2028-01-31
+    2028-01-30 (projected) away (planned)
+    2028-01-31 (projected) home (planned)
+
+A newer plan replaces older ones within its span, and they then resume in their own step. So a
+school year is `h`, with `5a2h` from the first Monday of each term:
+
+    $ roster family.book plan kids h 2028-01-03 2028-12-31
+    kids: planned 2028-01-03 (projected) to 2028-12-31 (projected)
+    $ roster family.book plan kids 5a2h 2028-01-31 2028-04-07
+    kids: planned 2028-01-31 (projected) to 2028-04-07 (projected)
+    $ roster family.book plan kids 5a2h 2028-04-24 2028-07-07
+    kids: planned 2028-04-24 (projected) to 2028-07-07 (projected)
+    $ roster family.book plan kids 5a2h 2028-07-24 2028-09-22
+    kids: planned 2028-07-24 (projected) to 2028-09-22 (projected)
+    $ roster family.book plan kids 5a2h 2028-10-09 2028-12-15
+    kids: planned 2028-10-09 (projected) to 2028-12-15 (projected)
+    $ roster family.book free --from 2028-01-01 --days 4
+    2028-07-17 (projected) to 2028-07-20 (projected)
+
+A one-time change comes first, then the recorded day, then a plan, and last the guess below. A plan
+may come before the calendar, or overlap it. It then says how many recorded days differ, which shows
+up a wrong start, and its part under them is kept in case a new calendar doesn't cover them.
+
+    $ roster family.book plan sam 14a7h 2027-11-29 2028-01-16
+    sam: planned 2027-11-29 to 2028-01-16 (projected), recorded days that differ: 0 of 35
+
 ## Projected days
-Days before or after a calendar are marked `(projected)`. Each end is judged by its own 52 weeks, or
-by the whole calendar if that's shorter. A roster fits those weeks if:
+Days before or after a calendar are marked `(projected)`, even if they're planned. With no plan
+they're guessed, and plans never influence the guess. Each end is judged by its own 52 weeks, or by
+the whole calendar if that's shorter. A roster fits those weeks if:
 - it has 56 days at most, of both kinds;
 - it's worked there exactly, twice running, starting anywhere in its turn;
 - they keep in step with it, apart from at most four spells of leave (seven or more days at home in
@@ -62,25 +97,28 @@ is projected, or else the 52 weeks themselves.
 - With more than four spells of leave and six other days, or a change of crew or roster within the
   52 weeks, no roster may fit. Leave can then still shift the projection, or come round again.
 - A new crew or roster takes about two turns to be noticed, or up to seven if it only adds a day
-  off.
+  off. 14 away and 7 home, moved by one day, keeps its old step for five turns.
 - A term is four like weeks, so a child who's often off sick may share none, and lose the holidays.
 - A school year repeats every 52 weeks, so its holidays come about 12 days earlier each decade. A
   week of holiday that has moved since last year may be dropped, and a long illness may be repeated.
 - A weekday job that shuts down for the same weeks each year can pass for a school, leave and all.
-- Two trips within four weeks can pass for a roster, if the rest of the year is spent at home.
+- In a year at home, two trips can pass for a roster. Three or four short ones often do, if two are
+  within eight weeks.
 
-`cycles` shows what's projected, and `change` corrects it. Projections are chosen by `add`, so a
-saved book keeps its own until the calendar is added again.
+`cycles` shows the guess, and `plan` corrects it. Guesses are chosen by `add`, so a saved book keeps
+its own until the calendar is added again.
 
 ## Commands
 | `roster BOOK …` | What it does |
 |-|-|
-| `add NAME CALENDAR` | Adds a calendar, or replaces it and keeps the one-time changes. `-` is standard input |
+| `add NAME CALENDAR` | Adds a calendar, or replaces it and keeps the plans and one-time changes. `-` is standard input |
 | `days NAME [FIRST] [LAST]` | Prints the whole calendar, one day or a span |
-| `cycles [NAME]` | Shows the pieces, exceptions and projections. `H` is home, and a dot is away |
+| `cycles [NAME]` | Shows the pieces, exceptions, guesses and plans. `H` is home, and a dot is away |
 | `change NAME home\|away FIRST [LAST]` | Makes a one-time change |
 | `undo NAME FIRST [LAST]` | Takes changes back |
-| `remove NAME` | Removes a person |
+| `plan NAME PATTERN FIRST [LAST]` | States a pattern, through LAST or for good |
+| `unplan NAME FIRST [LAST]` | Takes every plan off a span, through LAST or for good, which returns it to the guess |
+| `remove NAME` | Removes a person, with their plans and changes |
 | `count FIRST LAST` | Counts the days together, including both ends |
 | `nth N [--from DATE]` | Finds the Nth day together, counting from today by default |
 | `free [--days N] [--from DATE]` | Finds the next seven days in a row together, or N |
@@ -91,7 +129,8 @@ if a search finds nothing up to 9999-12-31, 2 for an error, and 101 if output is
 ## How it works
 `add` matches windows of the calendar against themselves, 64 days at a time, to propose cycles
 (src/candidates.stet), and picks the cheapest way to cover it with them (src/discovery.stet). It
-finds the roster to project in the days themselves (src/fitting.stet).
+finds the roster to project in the days themselves (src/fitting.stet). A plan is kept as a span and
+one turn of its pattern, and is cut when a newer one covers part of it (src/plans.stet).
 
 A question ANDs the people's patterns over one common period for each stretch (src/cycles.stet), and
 is answered from running counts (src/timelines.stet) or by skipping whole periods (src/runs.stet).
@@ -102,23 +141,29 @@ calendar of ten thousand years is added in 1 to 3 s, and a question about four o
 ## What's proved and what isn't
 **Proved**
 - **The answers** (src/answers.stet). The text of a `count`, an `nth` or a `free` is what you'd get
-  by going through the people's rosters day by day, with their changes and projections. No day is
+  by going through the people's rosters day by day, with their changes, plans and guesses. No day is
   called shared when one of them is away, and a search gives the first match, or none only if there
   is none. That covers combining cycles, the running counts and skipping whole periods.
 - **The marks.** Each date in those answers is marked as projected just if it's outside the calendar
   of someone who was asked about, and a count is split by the same rule. A line of `days` has that
   day's place and the right marks.
-- **Changes.** A one-time change wins, both for one person's day and in a shared answer, and a
-  projection never stands in for a recorded day. Changing or undoing a span touches no other day.
+- **Changes.** A one-time change wins, both for one person's day and in a shared answer, and neither
+  a plan nor a guess stands in for a recorded day. Changing or undoing a span touches no other day.
+- **Plans** (src/books.stet). After planning a span, each day in it that's neither recorded nor
+  changed follows the pattern, counted from its first day. After unplanning, it follows the guess.
+  Neither alters a recorded day, a change, the guess, a day outside the span or anyone else. An
+  accepted pattern has just the days that its marks and counts say (src/patterns.stet).
 - **The book** (src/books.stet). Adding, changing or removing someone leaves everyone else alone. A
-  new calendar brings its own projections, and keeps that person's changes.
+  new calendar brings its own guesses, and keeps that person's changes and all of their plans.
 - **Parsing** (src/calendars.stet). An accepted calendar has a day for each `home` and `away`
   outside its comments, in order, and no other day. Each line's first word falls on that line's
   date.
 - **Saving** (src/storage.stet). The bytes that are made for a book are never refused, and load as
-  the same people, calendars, projections and changes. Bytes with a wrong checksum are refused.
+  the same people, calendars, guesses, planned days and changes. Bytes with a wrong checksum are
+  refused.
 - **Files** (src/main.stet). Only one function writes, and it never replaces a file that it couldn't
-  read as a book. A question never calls it, and nor does an `add` whose calendar is refused.
+  read as a book. A question never calls it, and nor does an `add` whose calendar is refused, or a
+  `plan` whose pattern is.
 
 The proofs are about calls that return, so they don't rule out a panic or an endless loop. They
 assume the claims of Stet's own library, such as those on dates and on its binary format.
@@ -133,8 +178,12 @@ nothing is saved. **Checked on every read of a book:** its checksum and its runn
   and long cycles for four to seven turns.
 - That each command hands its arguments to the proved functions, and prints or saves their result.
   Drawn sessions are compared with a day-by-day model, and so are ten thousand years.
-- That a well-formed calendar is accepted, and the messages for one that isn't.
+- That a well-formed calendar or pattern is accepted, that a bad pattern is refused, and the
+  messages for both.
 - That a blank cell never moves the days after it, and that a comment never hides the next line.
-- What `add` and `cycles` print, including their marks, and the order of the people.
+- What `add`, `plan` and `cycles` print, including their marks and the days that differ, and the
+  order of the people.
+- That stretches of plans are never joined, that a plan adds under 200 bytes, and that a book from
+  before plans still opens.
 - That the checksum notices a flipped bit or a lost ending.
 - That a crash or two commands at once lose nothing, in simulation.
