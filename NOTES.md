@@ -1,9 +1,9 @@
 # Notes
 
 ## Open questions
-- Does "adds under 200 bytes" include bringing an old book up to date? A plan adds at most about 70.
-  But the first save of a book from before plans also adds 3 bytes for each person, so with over 40
-  people that one save can pass 200.
+- Is a fourth cell the right way for `breaks` to mark projected days? Its ticket asks for three cells
+  with plain dates, but rule 3 still has to hold. So the dates stay plain, and a break that has any
+  projected day ends with `,projected`. That doesn't say which of its days are projected.
 
 ## Rules that must always hold
 1. Every day that I entered, leave included, reads back exactly as I entered it.
@@ -20,6 +20,9 @@
    I've changed that day or unplanned it since.
 8. Planning and unplanning never alter a recorded day, a one-time change, a day outside their span,
    or anyone else.
+9. With no `--days`, the breaks have just the days that `count` counts for the same span and people,
+   each once.
+10. A break is never split across two lines.
 
 ## Other rules
 - A calendar's lines end with LF or CR LF. Lines that are separated by CR alone are refused.
@@ -56,5 +59,8 @@
   What a changed day "was" is what it would be without the change, including any plan.
 - `cycles` lists what's left of each plan as stretches, which are never joined, or cut at the
   calendar's ends. Each has its whole shortest pattern, even if the stretch is shorter than that.
-- A plan that runs to 9999 adds under 200 bytes to the book. Books from before plans still open,
-  with the same answers. Once this version has saved a book, earlier versions refuse it.
+- A plan that runs to 9999 adds under 200 bytes of its own to the book, which doesn't include
+  bringing an old book up to date. Books from before plans still open, with the same answers. Once
+  this version has saved a book, versions from before plans refuse it.
+- Only a break's days from FIRST to LAST decide whether it's marked as projected.
+- `breaks` over centuries, with few breaks to list, is about as quick as `free`.
