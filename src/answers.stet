@@ -148,7 +148,7 @@ pub fn Together.next_run(self, size: Int) -> Text? {
     runs.is_free(@timeline, start, size) == @family.is_free(start, size)
   }
 
-  run = try runs.find_first(@timeline, size)
+  run = try runs.find_first(@timeline, size, @timeline.span().start)
   prove @timeline.home_on(run.start) and @timeline.home_on(run.end - 1)
   labels.dates(run, @recorded)
 }

@@ -41,7 +41,7 @@ spec fn gain_before(exceptions: [Exception], at: Int) -> Int {
 }
 
 // Whether just the first `count` exceptions come before the day.
-spec fn Piece.has_before(self, day: Int, count: Int) -> Bool {
+pub spec fn Piece.has_before(self, day: Int, count: Int) -> Bool {
   0 <= count <= @exceptions.size
     and every at, exception in @exceptions { (exception.day < day) == (at < count) }
 }
@@ -53,7 +53,7 @@ pub fn Piece.new(span: Span, take cycle: Cycle) -> Piece {
   Piece { span, cycle, exceptions: [] }
 }
 
-fn Piece.exceptions_before(self, day: Int) -> Int {
+pub fn Piece.exceptions_before(self, day: Int) -> Int {
   claim @has_before(day, result)
 
   @exceptions.partition_point(exception => exception.day < day)

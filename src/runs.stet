@@ -5,23 +5,25 @@ import ./pieces { Piece }
 import ./spans { Span }
 import ./timelines { Timeline }
 
-// Returns the first `size` days in a row that are all at home.
-pub fn find_first(timeline: Timeline, size: Int) -> Span? {
-  require size >= 1
+// Returns the first `size` days in a row that are all at home, from the day `from` on.
+pub fn find_first(timeline: Timeline, size: Int, from: Int) -> Span? {
+  require size >= 1, timeline.span().start <= from <= timeline.span().end
   claim if result is some(run) {
-    run.end == run.start + size and is_free(timeline, run.start, size)
+    from <= run.start and run.end == run.start + size and is_free(timeline, run.start, size)
   }
 
-  claim none_before(timeline, size, result?.start else timeline.span().end)
+  claim none_between(timeline, size, from, result?.start else timeline.span().end)
 
-  var search = Search { size, start: timeline.span().start }
-  for at, piece in timeline.pieces {
-    spec reached = timelines.end_of(timeline.pieces[..at], timeline.span().start)
+  var search = Search { size, from, start: from }
+  for at in timeline.find_piece(from)..timeline.pieces.size {
+    spec reached = max(from, timelines.end_of(timeline.pieces[..at], timeline.span().start))
 
     invariant search.size == size
+      and search.from == from
       and search.has_crossed(timeline, reached)
       and reached - search.start < size
 
+    piece = timeline.pieces[at]
     search.cross_piece(piece, proof_only(timeline))
     if search.fits_before(piece.span.end) {
       return Span { start: search.start, end: search.start + size }
@@ -36,42 +38,43 @@ pub spec fn is_free(timeline: Timeline, start: Int, size: Int) -> Bool {
   every day in start..start + size { timeline.home_on(day) }
 }
 
-// Whether no run of this size starts before `end`.
-pub spec fn none_before(timeline: Timeline, size: Int, end: Int) -> Bool {
-  every start in timeline.span().start..end { not is_free(timeline, start, size) }
+// Whether no run of this size starts from `from` up to `end`.
+pub spec fn none_between(timeline: Timeline, size: Int, from: Int, end: Int) -> Bool {
+  every start in from..end { not is_free(timeline, start, size) }
 }
 
-// `start` is the day after the latest day away. It stops moving once the run there is long enough.
-type Search { size: Int, start: Int }
+// `start` begins at `from`, and is then the day after the latest day away. It stops moving once the
+// run there is long enough.
+type Search { size: Int, from: Int, start: Int }
 
 fn Search.fits_before(self, day: Int) -> Bool { day - @start >= @size }
 
 // Whether the search has missed no run, and its own run is unbroken as far as `end`.
 spec fn Search.has_crossed(self, timeline: Timeline, end: Int) -> Bool {
   @size >= 1
-    and timeline.span().start <= @start <= end
-    and none_before(timeline, @size, @start)
+    and @from <= @start <= end
+    and none_between(timeline, @size, @from, @start)
     and every day in @start..min(end, @start + @size) { timeline.home_on(day) }
 }
 
 spec fn follows(timeline: Timeline, cycle: Cycle, start: Int, end: Int) -> Bool {
-  timeline.span().start <= start
-    and every day in start..end { timeline.home_on(day) == cycle.home_on(day) }
+  every day in start..end { timeline.home_on(day) == cycle.home_on(day) }
 }
 
 fn Search.cross_piece(edit self, piece: Piece, timeline: ProofOnly<Timeline>) {
-  proved require @has_crossed(timeline, piece.span.start)
+  proved require @from <= piece.span.end and @has_crossed(timeline, max(@from, piece.span.start))
   proved require every day in piece.span.start..piece.span.end {
     timeline.home_on(day) == piece.home_on(day)
   }
 
-  claim @size == old @size and @has_crossed(timeline, piece.span.end)
+  claim @size == old @size and @from == old @from and @has_crossed(timeline, piece.span.end)
 
-  var start = piece.span.start
-  for at, exception in piece.exceptions {
-    invariant start == if at == 0 { piece.span.start } else { piece.exceptions[at - 1].day + 1 }
-    invariant @size == old @size and @has_crossed(timeline, start)
+  var start = max(@from, piece.span.start)
+  for at in piece.exceptions_before(start)..piece.exceptions.size {
+    invariant piece.span.start <= start <= piece.span.end and piece.has_before(start, at)
+    invariant @size == old @size and @from == old @from and @has_crossed(timeline, start)
 
+    exception = piece.exceptions[at]
     prove every day in start..exception.day { not piece.is_exception(day) }
     @cross_cycle(piece.cycle, Span { start, end: exception.day }, timeline)
     if @fits_before(exception.day) { return }
@@ -88,12 +91,12 @@ fn Search.cross_piece(edit self, piece: Piece, timeline: ProofOnly<Timeline>) {
 fn Search.cross_cycle(edit self, cycle: Cycle, span: Span, timeline: ProofOnly<Timeline>) {
   proved require @has_crossed(timeline, span.start)
     and follows(timeline, cycle, span.start, span.end)
-  claim @size == old @size and @has_crossed(timeline, span.end)
+  claim @size == old @size and @from == old @from and @has_crossed(timeline, span.end)
 
   var away = cycle.find(false, span) else return
   while not @fits_before(away) {
     // The search has missed no run before this day away.
-    invariant @size == old @size and @has_crossed(timeline, away)
+    invariant @size == old @size and @from == old @from and @has_crossed(timeline, away)
     invariant span.has(away) and not cycle.home_on(away)
 
     // The run so far is too short, and so is any that starts inside it.
@@ -103,7 +106,7 @@ fn Search.cross_cycle(edit self, cycle: Cycle, span: Span, timeline: ProofOnly<T
     // could still do, by carrying on past the end.
     if away >= span.start + cycle.period {
       skipped = (span.end - 1 - away).round_down(cycle.period)
-      proof skipping_misses_nothing(timeline, cycle, @size, away, skipped)
+      proof skipping_misses_nothing(timeline, cycle, @size, @from, away, skipped)
       away += skipped
     }
 
@@ -119,7 +122,7 @@ proof fn ends_at_day_away(search: Search, timeline: Timeline, away: Int) {
   require search.has_crossed(timeline, away),
     away - search.start < search.size,
     not timeline.home_on(away)
-  claim none_before(timeline, search.size, away + 1)
+  claim none_between(timeline, search.size, search.from, away + 1)
 }
 
 // A run that started in the skipped periods would also have started in the period before them.
@@ -127,13 +130,14 @@ proof fn skipping_misses_nothing(
   timeline: Timeline,
   cycle: Cycle,
   size: Int,
+  from: Int,
   away: Int,
   skipped: Int,
 ) {
-  require size >= 1, skipped >= 0, skipped % cycle.period == 0
+  require size >= 1, from <= away - cycle.period, skipped >= 0, skipped % cycle.period == 0
   require follows(timeline, cycle, away - cycle.period, away + skipped + 1)
-  require none_before(timeline, size, away + 1), not cycle.home_on(away)
-  claim none_before(timeline, size, away + skipped + 1) and not cycle.home_on(away + skipped)
+  require none_between(timeline, size, from, away + 1), not cycle.home_on(away)
+  claim none_between(timeline, size, from, away + skipped + 1) and not cycle.home_on(away + skipped)
 
   cycles.same_after_turns(cycle, away, skipped / cycle.period)
   prove every start in away + 1..away + skipped + 1 { not is_free(timeline, start, size) } by {

@@ -71,7 +71,7 @@ pub fn Timeline.span(self) -> Span {
 }
 
 // Returns the position of the last piece that starts on or before the day.
-fn Timeline.find_piece(self, day: Int) -> Int {
+pub fn Timeline.find_piece(self, day: Int) -> Int {
   claim if @span().start <= day <= @span().end {
     0 <= result < @pieces.size and @pieces[result].span.start <= day <= @pieces[result].span.end
   }
