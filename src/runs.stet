@@ -34,6 +34,36 @@ pub fn find_first(timeline: Timeline, size: Int, from: Int) -> Span? {
   none
 }
 
+// Returns every whole run that has `size` days or more, in order. It skips the shorter ones as
+// `find_first` does, by whole periods.
+pub fn find_all(timeline: Timeline, size: Int) -> List<Span> {
+  require size >= 1
+
+  var found = List<Span>(), from = timeline.span().start
+  while find_first(timeline, size, from) is some(first) {
+    from = next_day_away(timeline, first.end)
+    found.push(Span { start: first.start, end: from })
+  }
+
+  found
+}
+
+// Returns the first day away from `from` on, or else the timeline's end. It tests whole strides by
+// the running counts, so a run of centuries takes a few dozen steps.
+fn next_day_away(timeline: Timeline, from: Int) -> Int {
+  var day = from, stride = 1
+  while stride > 0 {
+    if timeline.count(Span { start: day, end: day + stride }) == stride {
+      day += stride
+      stride *= 2
+    } else {
+      stride /= 2
+    }
+  }
+
+  day
+}
+
 pub spec fn is_free(timeline: Timeline, start: Int, size: Int) -> Bool {
   every day in start..start + size { timeline.home_on(day) }
 }
