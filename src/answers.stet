@@ -153,6 +153,11 @@ pub fn Together.next_run(self, size: Int) -> Text? {
   labels.dates(run, @recorded)
 }
 
+// Returns the breaks that have `size` days or more.
+pub fn Together.breaks(self, size: Int) -> List<Span> { runs.find_all(@timeline, size) }
+
+pub fn Together.break_line(self, days: Span) -> Text { labels.span_line(days, @recorded) }
+
 // Names the days that a search covers.
 pub fn Together.dates(self) -> Text {
   claim result

@@ -26,6 +26,14 @@ pub fn dates(span: Span, recorded: Span) -> Text {
   "{date(span.start, recorded)} to {date(span.end - 1, recorded)}"
 }
 
+// Returns a span as a line for a spreadsheet. Its dates have to be plain, so if any of its days is
+// projected, the mark gets a cell of its own.
+pub fn span_line(span: Span, recorded: Span) -> Text {
+  var line = "{Date.from_day_number(span.start)},{Date.from_day_number(span.end - 1)},{span.size()}"
+  if span.overlap(recorded) != span { line.add(",projected") }
+  line
+}
+
 // Returns one of a person's days. If it's recorded and unchanged, this is a line of a calendar.
 pub fn day_line(roster: Roster, day: Int) -> Text {
   spec is_recorded = roster.recorded.span().start <= day < roster.recorded.span().end

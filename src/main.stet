@@ -38,6 +38,7 @@ type Command =
   | count(first: Date, last: Date, Count)         // count the days together in a span
   | nth(n: Positive, Nth)                         // find the Nth day together
   | free(Free)                                    // find the next free week together
+  | breaks(first: Date, last: Date, Breaks)       // list the breaks together, for a spreadsheet
 
 data Change { place: Place, first: Date, last: Date? }
 type Place = home | away
@@ -64,6 +65,11 @@ data Nth {
 data Free {
   days: Positive = 7,  // how many days in a row
   from: Date?,         // the first day to look at, rather than today
+  who: List<Name>,     // a person to include, rather than everyone
+}
+
+data Breaks {
+  days: Positive = 1,  // the fewest days in a row to list
   who: List<Name>,     // a person to include, rather than everyone
 }
 
@@ -134,6 +140,10 @@ fn run(path: Path, command: Command) {
     :free(options) => {
       together = combine(path, options.who, onward(options.from))
       Console.print(together.next_run(options.days) else fail NotFound { dates: together.dates() })
+    }
+    :breaks(first, last, options) => {
+      together = combine(path, options.who, span_of(first, last))
+      for days in together.breaks(options.days) { Console.print(together.break_line(days)) }
     }
   }
 }

@@ -314,6 +314,74 @@ test "a plan that can't be made saves nothing" with scenarios {
   })
 }
 
+test "breaks are listed whole, cut at the span's ends and kept by their size" with scenarios {
+  scenarios.run(main, autostart: false, () => {
+    expect printed("add sam -", input: written("HHH..HHHHH.HHHHHHHHHH", "2027-02-20"))
+      == "sam: 21 days from 2027-02-20 to 2027-03-12, in 1 piece with 0 exceptions\n"
+    expect printed("add jo -", input: written(".HHHHH.HHHHHHHHHHHHH.", "2027-02-20"))
+      == "jo: 21 days from 2027-02-20 to 2027-03-12, in 1 piece with 0 exceptions\n"
+    expect printed("breaks 2027-02-20 2027-03-12") == """
+      2027-02-21,2027-02-22,2
+      2027-02-25,2027-02-25,1
+      2027-02-27,2027-03-01,3
+      2027-03-03,2027-03-11,9
+
+      """
+    expect printed("breaks 2027-02-28 2027-03-05 --days 3") == "2027-03-03,2027-03-05,3\n"
+    expect printed("breaks 2027-02-23 2027-02-24") == ""
+
+    expect printed("change sam home 2027-03-02") == ""
+    expect printed("breaks 2027-02-20 2027-03-12 --who sam")
+      == "2027-02-20,2027-02-22,3\n2027-02-25,2027-03-12,16\n"
+    expect run_command("book breaks 2027-02-20 2027-03-12 --who sam --who bob")
+      == refused("the book has no calendar for bob")
+  })
+}
+
+test "a break with any projected day stays on one line, and is marked" with scenarios {
+  with_book(() => {
+    expect printed("breaks 2027-03-22 2027-04-12")
+      == "2027-03-22,2027-03-28,7\n2027-04-12,2027-04-12,1,projected\n"
+
+    _ = printed("change sam home 2027-01-04")
+    _ = printed("plan sam h 2027-03-29")
+    expect printed("breaks 2027-01-01 2027-01-05") == "2027-01-01,2027-01-04,4,projected\n"
+    expect printed("breaks 2027-01-04 2027-01-05") == "2027-01-04,2027-01-04,1\n"
+    expect printed("breaks 2027-03-20 2027-03-28") == "2027-03-22,2027-03-28,7\n"
+    expect printed("breaks 2027-03-20 2027-03-29") == "2027-03-22,2027-03-29,8,projected\n"
+    expect printed("breaks 0000-01-01 9999-12-31 --days 9")
+      == "2027-03-22,9999-12-31,2911998,projected\n"
+
+    // Jo's calendar ends first, which only matters if Jo is asked about.
+    _ = printed("add jo jo.txt")
+    expect printed("breaks 2027-03-22 2027-03-28") == "2027-03-26,2027-03-28,3,projected\n"
+    expect printed("breaks 2027-03-22 2027-03-28 --who sam") == "2027-03-22,2027-03-28,7\n"
+  })
+}
+
+test "breaks that can't be listed print no lines, and the book is left alone" with scenarios {
+  with_book(() => {
+    before = read_file_bytes("book")
+    for arguments in ["2027-02-30", "2027-03-01 --days 0", "2027-03-01 --days x", ""] {
+      outcome = run_command("book breaks 2027-01-04 {arguments}")
+      expect outcome.exit_code == 2 and outcome.stdout == "" and outcome.stderr != ""
+    }
+
+    expect run_command("book breaks 2027-01-19 2027-01-18")
+      == refused("the last date is before the first")
+    expect printed("breaks 2027-01-18 2027-01-18") == "2027-01-18,2027-01-18,1\n"
+    expect read_file_bytes("book") == before
+
+    command = "breaks 2027-01-04 2027-03-01"
+    expect run_command("new {command}") == refused("\"new\": no such file or folder")
+    expect read_file_bytes("new") is none
+    write_file("new", "")
+    expect run_command("new {command}") == refused("the book is damaged, or that file isn't a book")
+    _ = printed("remove sam")
+    expect run_command("book {command}") == refused("the book has no calendars")
+  })
+}
+
 // A model of someone whose roster is plain to see, so that their projected days are known too.
 data Person {
   turn: Text,
