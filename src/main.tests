@@ -538,6 +538,28 @@ fn expect_answers(edit rng: random.Rng, people: [Person], who: Str) {
   }
 
   expect free == expected
+
+  listed = shared.filter(day => day <= last)
+  breaks = "breaks {date_of(first)} {date_of(last)}{who}"
+  expect printed(breaks) == break_lines(people, listed, 1)
+  expect printed("{breaks} --days {days}") == break_lines(people, listed, days)
+}
+
+// Returns a line for each row of these days that has no such day just before or after it.
+fn break_lines(people: [Person], days: [Int], fewest: Int) -> Text {
+  var lines = "", row = List<Int>()
+  for day in days {
+    row.push(day)
+    if days.has(day + 1) { continue }
+    mark = if row.all(one => is_recorded(people, one)) { "" } else { ",projected" }
+    if row.size >= fewest {
+      lines.add("{date_of(row[0])},{date_of(day)},{row.size}{mark}\n")
+    }
+
+    row.clear()
+  }
+
+  lines
 }
 
 test "after any commands, each answer is the one that the calendars give day by day" (seed: u64)

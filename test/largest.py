@@ -21,6 +21,17 @@ def add(name, days):
     assert roster("days", name) == calendar, f"{name} doesn't read back"
 
 
+def check_breaks(shared, mark=""):
+    firsts = [day for before, day in zip([None] + shared, shared) if before != day - 1]
+    lasts = [day for day, after in zip(shared, shared[1:] + [None]) if after != day + 1]
+    for fewest in [1, 7]:
+        assert roster("breaks", DATES[0], DATES[-1], "--days", fewest) == "".join(
+            f"{DATES[first]},{DATES[last]},{last - first + 1}{mark}\n"
+            for first, last in zip(firsts, lasts)
+            if last - first + 1 >= fewest
+        ), fewest
+
+
 def check_questions(shared):
     count = roster("count", DATES[0], DATES[-1])
     assert count == f"{len(shared):,} days together from {DATES[0]} to {DATES[-1]}\n", count
@@ -28,6 +39,7 @@ def check_questions(shared):
         assert roster("nth", n, "--from", DATES[0]) == f"{DATES[shared[n - 1]]}\n", n
     week = next(first for first, last in zip(shared, shared[6:]) if last == first + 6)
     assert roster("free", "--from", DATES[0]) == f"{DATES[week]} to {DATES[week + 6]}\n"
+    check_breaks(shared)
 
 
 random.seed(1)
@@ -65,3 +77,9 @@ shared = [day for day in DAYS if mine[day] and shifts[day] and planned[day] and 
 count = roster("count", DATES[0], DATES[-1])
 assert count.endswith(f": 0 recorded, {len(shared):,} projected\n"), count
 assert roster("nth", len(shared), "--from", DATES[0]) == f"{DATES[shared[-1]]} (projected)\n"
+check_breaks(shared, ",projected")
+
+# Every other day at home gives the most breaks that there can be.
+roster("plan", "noise", "ah", DATES[0])
+lines = roster("breaks", DATES[0], DATES[-1], "--who", "noise")
+assert lines == "".join(f"{date},{date},1,projected\n" for date in DATES[1::2])
