@@ -1,10 +1,11 @@
 // Answers questions about the days that several people have at home together. The claims give each
 // answer's whole text, in terms of going through everyone's roster day by day.
+import time { Date }
 import ./books { Book, LookupError }
 import ./counting { tally }
 import ./labels
 import ./runs
-import ./spans { Span }
+import ./spans { Span, all_dates }
 import ./timelines { Timeline }
 
 // The people who were asked about.
@@ -29,6 +30,14 @@ pub spec fn Family.days_together(self, start: Int, end: Int) -> Int {
 
 pub spec fn Family.is_free(self, start: Int, size: Int) -> Bool {
   every day in start..start + size { @all_home(day) }
+}
+
+// Whether these are days together in the span, and it has no such day just before or after them.
+pub spec fn Family.is_break(self, start: Int, end: Int, span: Span) -> Bool {
+  span.start <= start < end <= span.end
+    and @is_free(start, end - start)
+    and (start == span.start or not @all_home(start - 1))
+    and (end == span.end or not @all_home(end))
 }
 
 pub spec fn Family.date(self, day: Int) -> [u8] { labels.marked(day, @all_recorded(day)) }
@@ -154,9 +163,59 @@ pub fn Together.next_run(self, size: Int) -> Text? {
 }
 
 // Returns the breaks that have `size` days or more.
-pub fn Together.breaks(self, size: Int) -> List<Span> { runs.find_all(@timeline, size) }
+pub fn Together.breaks(self, size: Int) -> List<Span> {
+  spec span = @timeline.span()
 
-pub fn Together.break_line(self, days: Span) -> Text { labels.span_line(days, @recorded) }
+  // These are all the breaks that are long enough, and nothing else.
+  claim every days in result {
+    @family.is_break(days.start, days.end, span) and days.end - days.start >= size
+  }
+
+  claim every start in span.start..span.end {
+    every end in start + size..=span.end {
+      if @family.is_break(start, end, span) {
+        any days in result { days.start == start and days.end == end }
+      }
+    }
+  }
+
+  // They're in date order, no day is in two of them, and none carries on from another.
+  claim runs.are_apart(result)
+
+  // Unless short ones are left out, they have just the days that `count` counts.
+  claim if size == 1 {
+    every day in span.start..span.end { runs.covers(result, day) == @family.all_home(day) }
+  }
+
+  claim if size == 1 {
+    result.sum(days => days.end - days.start) == @family.days_together(span.start, span.end)
+  }
+
+  proof counts_days_together(self, span.end)
+  prove every start in span.start..=span.end - size {
+    runs.is_free(@timeline, start, size) == @family.is_free(start, size)
+  }
+
+  runs.find_all(@timeline, size)
+}
+
+pub fn Together.break_line(self, days: Span) -> Text {
+  require all_dates.start <= days.start < days.end <= all_dates.end
+
+  // The dates are plain, and the line is marked just if any of its days is projected.
+  spec cells =
+    "{Date.from_day_number(days.start)},{Date.from_day_number(days.end - 1)},{days.size()}"
+  claim result
+    == if every day in days.start..days.end { @family.all_recorded(day) } {
+      cells
+    } else {
+      cells + ",projected"
+    }
+
+  prove (days.overlap(@recorded) == days)
+    == (@family.all_recorded(days.start) and @family.all_recorded(days.end - 1))
+  labels.span_line(days, @recorded)
+}
 
 // Names the days that a search covers.
 pub fn Together.dates(self) -> Text {

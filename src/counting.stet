@@ -16,6 +16,16 @@ pub proof fn splits(start: Int, middle: Int, end: Int, passes: fn(Int) -> Bool) 
   if middle < end { splits(start, middle, end - 1, passes) }
 }
 
+// A count is full just if every number passes, and 0 just if none does.
+pub proof fn all_or_none(start: Int, end: Int, passes: fn(Int) -> Bool) {
+  require start <= end
+  decreases end - start
+  claim (tally(start, end, passes) == end - start) == every at in start..end { passes(at) }
+  claim (tally(start, end, passes) == 0) == every at in start..end { not passes(at) }
+
+  if start < end { all_or_none(start, end - 1, passes) }
+}
+
 // Two tests that agree, `shift` places apart, give the same count.
 pub proof fn agrees(start: Int, end: Int, shift: Int, near: fn(Int) -> Bool, far: fn(Int) -> Bool) {
   require every at in start..end { near(at) == far(at + shift) }

@@ -1,4 +1,5 @@
 // Finds unbroken runs of days at home, such as a free week.
+import ./counting
 import ./cycles { Cycle }
 import ./periods
 import ./pieces { Piece }
@@ -37,22 +38,61 @@ pub fn find_first(timeline: Timeline, size: Int, from: Int) -> Span? {
 // Returns every whole run that has `size` days or more, in order. It skips the shorter ones as
 // `find_first` does, by whole periods.
 pub fn find_all(timeline: Timeline, size: Int) -> List<Span> {
+  spec span = timeline.span()
+
   require size >= 1
+  claim every run in result { is_whole(timeline, run) and run.size() >= size }
+  claim are_apart(result)
+  claim every start in span.start..span.end {
+    if is_free(timeline, start, size) { covers(result, start) }
+  }
+
+  claim if size == 1 {
+    result.sum(run => run.end - run.start) == timeline.days_home(span.start, span.end)
+  }
 
   var found = List<Span>(), from = timeline.span().start
   while find_first(timeline, size, from) is some(first) {
-    from = next_day_away(timeline, first.end)
-    found.push(Span { start: first.start, end: from })
+    invariant span.start <= from <= span.end
+    invariant (found.is_empty() and from == span.start) or not timeline.home_on(from)
+    invariant every run in found {
+      is_whole(timeline, run) and run.size() >= size and run.end <= from
+    }
+
+    invariant are_apart(found)
+    invariant every start in span.start..from {
+      if is_free(timeline, start, size) { covers(found, start) }
+    }
+
+    invariant if size == 1 {
+      found.sum(run => run.end - run.start) == timeline.days_home(span.start, from)
+    }
+
+    prove timeline.home_on(first.start) and timeline.home_on(first.end - 1)
+    prove first.start == from or not is_free(timeline, first.start - 1, size)
+    run = Span { start: first.start, end: next_day_away(timeline, first.end) }
+    prove is_whole(timeline, run)
+    proof counts_run(timeline, size, from, run.start, run.end)
+    found.push(run)
+    from = run.end
   }
 
+  proof counts_run(timeline, size, from, span.end, span.end)
   found
 }
 
 // Returns the first day away from `from` on, or else the timeline's end. It tests whole strides by
 // the running counts, so a run of centuries takes a few dozen steps.
 fn next_day_away(timeline: Timeline, from: Int) -> Int {
+  claim result >= from and not timeline.home_on(result)
+  claim every day in from..result { timeline.home_on(day) }
+
   var day = from, stride = 1
   while stride > 0 {
+    invariant day >= from and stride >= 0 and every passed in from..day { timeline.home_on(passed) }
+    invariant stride > 0 or not timeline.home_on(day)
+
+    proof counting.all_or_none(day, day + stride, one => timelines.home_in(timeline.pieces, one))
     if timeline.count(Span { start: day, end: day + stride }) == stride {
       day += stride
       stride *= 2
@@ -66,6 +106,24 @@ fn next_day_away(timeline: Timeline, from: Int) -> Int {
 
 pub spec fn is_free(timeline: Timeline, start: Int, size: Int) -> Bool {
   every day in start..start + size { timeline.home_on(day) }
+}
+
+// Whether these days are all at home, and the days just before and after them aren't.
+pub spec fn is_whole(timeline: Timeline, run: Span) -> Bool {
+  not timeline.home_on(run.start - 1)
+    and not timeline.home_on(run.end)
+    and every day in run.start..run.end { timeline.home_on(day) }
+}
+
+// Whether the runs are in order, and no two of them overlap or touch.
+pub spec fn are_apart(runs: [Span]) -> Bool {
+  every later in 0..runs.size {
+    every earlier in 0..later { runs[earlier].end < runs[later].start }
+  }
+}
+
+pub spec fn covers(runs: [Span], day: Int) -> Bool {
+  any run in runs { run.start <= day < run.end }
 }
 
 // Whether no run of this size starts from `from` up to `end`.
@@ -144,6 +202,29 @@ fn Search.cross_cycle(edit self, cycle: Cycle, span: Span, timeline: ProofOnly<T
     prove every day in away..@start { not is_free(timeline, day, @size) }
 
     away = cycle.find(false, Span { start: @start, end: span.end }) else return
+  }
+}
+
+// A search for single days passes only days away, so the count grows by just the run that it finds.
+proof fn counts_run(timeline: Timeline, size: Int, from: Int, start: Int, end: Int) {
+  spec first = timeline.span().start
+
+  require first <= from <= start <= end, none_between(timeline, size, from, start)
+  require every day in start..end { timeline.home_on(day) }
+
+  claim if size == 1 {
+    timeline.days_home(first, end) == timeline.days_home(first, from) + end - start
+  }
+
+  if size == 1 {
+    prove every day in from..start { not timeline.home_on(day) } by {
+      prove not is_free(timeline, day, 1)
+    }
+
+    counting.all_or_none(from, start, day => timelines.home_in(timeline.pieces, day))
+    counting.all_or_none(start, end, day => timelines.home_in(timeline.pieces, day))
+    counting.splits(first, from, start, day => timelines.home_in(timeline.pieces, day))
+    counting.splits(first, start, end, day => timelines.home_in(timeline.pieces, day))
   }
 }
 
