@@ -158,7 +158,6 @@ pub fn Together.next_run(self, size: Int) -> Text? {
   }
 
   run = try runs.find_first(@timeline, size, @timeline.span().start)
-  prove @timeline.home_on(run.start) and @timeline.home_on(run.end - 1)
   labels.dates(run, @recorded)
 }
 

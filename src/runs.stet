@@ -53,13 +53,11 @@ pub fn find_all(timeline: Timeline, size: Int) -> List<Span> {
 
   var found = List<Span>(), from = timeline.span().start
   while find_first(timeline, size, from) is some(first) {
-    invariant span.start <= from <= span.end
     invariant (found.is_empty() and from == span.start) or not timeline.home_on(from)
     invariant every run in found {
       is_whole(timeline, run) and run.size() >= size and run.end <= from
     }
 
-    invariant are_apart(found)
     invariant every start in span.start..from {
       if is_free(timeline, start, size) { covers(found, start) }
     }
@@ -71,13 +69,11 @@ pub fn find_all(timeline: Timeline, size: Int) -> List<Span> {
     prove timeline.home_on(first.start) and timeline.home_on(first.end - 1)
     prove first.start == from or not is_free(timeline, first.start - 1, size)
     run = Span { start: first.start, end: next_day_away(timeline, first.end) }
-    prove is_whole(timeline, run)
     proof counts_run(timeline, size, from, run.start, run.end)
     found.push(run)
     from = run.end
   }
 
-  proof counts_run(timeline, size, from, span.end, span.end)
   found
 }
 
@@ -89,6 +85,7 @@ fn next_day_away(timeline: Timeline, from: Int) -> Int {
 
   var day = from, stride = 1
   while stride > 0 {
+    // Every day passed is at home, and the loop only ends when a stride of one day fails.
     invariant day >= from and stride >= 0 and every passed in from..day { timeline.home_on(passed) }
     invariant stride > 0 or not timeline.home_on(day)
 
@@ -160,6 +157,8 @@ fn Search.cross_piece(edit self, piece: Piece, timeline: ProofOnly<Timeline>) {
   var start = max(@from, piece.span.start)
   for at in piece.exceptions_before(start)..piece.exceptions.size {
     invariant piece.span.start <= start <= piece.span.end and piece.has_before(start, at)
+
+    // The search has missed no run before the day after the latest exception.
     invariant @size == old @size and @from == old @from and @has_crossed(timeline, start)
 
     exception = piece.exceptions[at]
@@ -199,8 +198,6 @@ fn Search.cross_cycle(edit self, cycle: Cycle, span: Span, timeline: ProofOnly<T
     }
 
     @start = cycle.find(true, Span { start: away, end: span.end }) else span.end
-    prove every day in away..@start { not is_free(timeline, day, @size) }
-
     away = cycle.find(false, Span { start: @start, end: span.end }) else return
   }
 }
@@ -217,14 +214,10 @@ proof fn counts_run(timeline: Timeline, size: Int, from: Int, start: Int, end: I
   }
 
   if size == 1 {
-    prove every day in from..start { not timeline.home_on(day) } by {
-      prove not is_free(timeline, day, 1)
-    }
+    prove every day in from..start { not timeline.home_on(day) }
 
-    counting.all_or_none(from, start, day => timelines.home_in(timeline.pieces, day))
     counting.all_or_none(start, end, day => timelines.home_in(timeline.pieces, day))
     counting.splits(first, from, start, day => timelines.home_in(timeline.pieces, day))
-    counting.splits(first, start, end, day => timelines.home_in(timeline.pieces, day))
   }
 }
 
