@@ -25,6 +25,23 @@ miner, a shift worker and a school, which make a book of about 400 bytes.
     2027-07-20 home
     2027-07-21 away (changed, was home)
 
+## Breaks
+A break is a whole row of days together. `breaks` lists them for a spreadsheet, in date order, each
+with its first date, its last date and its number of days. One that runs past either end of the span
+is cut there, and `--days` keeps those that are still that long.
+
+    $ roster family.book breaks 2027-07-01 2027-08-31
+    2027-07-03,2027-07-04,2
+    2027-07-19,2027-07-20,2
+    2027-07-22,2027-07-25,4
+    $ roster family.book breaks 2027-10-01 2028-04-30 --days 3
+    2028-01-07,2028-01-09,3,projected
+    2028-01-24,2028-01-26,3,projected
+    2028-04-20,2028-04-23,4,projected
+
+The dates are always plain. If any day of a break is [projected](#projected-days), its line says so
+in a fourth cell. If there's no break, nothing is printed.
+
 ## Calendars
 A line has a date, and then `home` or `away` for that day and for as many of the next ones as you
 like. Spaces, tabs or commas separate them, and `#` starts a comment. The days have to be in order,
@@ -122,9 +139,10 @@ its own until the calendar is added again.
 | `count FIRST LAST` | Counts the days together, including both ends |
 | `nth N [--from DATE]` | Finds the Nth day together, counting from today by default |
 | `free [--days N] [--from DATE]` | Finds the next seven days in a row together, or N |
+| `breaks FIRST LAST [--days N]` | Lists the breaks together, or those of N days or more, including both ends |
 
-The last three are about everyone, or just those named by `--who sam --who jo`. The exit code is 1
-if a search finds nothing up to 9999-12-31, 2 for an error, and 101 if output is lost.
+The last four are about everyone, or just those named by `--who sam --who jo`. The exit code is 1
+if `nth` or `free` finds nothing up to 9999-12-31, 2 for an error, and 101 if output is lost.
 
 ## How it works
 `add` matches windows of the calendar against themselves, 64 days at a time, to propose cycles
@@ -137,6 +155,7 @@ is answered from running counts (src/timelines.stet) or by skipping whole period
 
 Six years are added in under 10 ms, and a search from there to the year 9999 takes about 1 ms. A
 calendar of ten thousand years is added in 1 to 3 s, and a question about four of them takes 0.1 s.
+`breaks` is as quick as a search, plus under a second for each million lines.
 
 ## What's proved and what isn't
 **Proved**
@@ -147,6 +166,9 @@ calendar of ten thousand years is added in 1 to 3 s, and a question about four o
 - **The marks.** Each date in those answers is marked as projected just if it's outside the calendar
   of someone who was asked about, and a count is split by the same rule. A line of `days` has that
   day's place and the right marks.
+- **Breaks** (src/answers.stet). The list has every break that's long enough and nothing else, each
+  whole, once and in date order. With no `--days`, they have just the days that `count` counts. A
+  break's line has its dates and its size, and is marked just if any of its days is projected.
 - **Changes.** A one-time change wins, both for one person's day and in a shared answer, and neither
   a plan nor a guess stands in for a recorded day. Changing or undoing a span touches no other day.
 - **Plans** (src/books.stet). After planning a span, each day in it that's neither recorded nor
