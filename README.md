@@ -158,17 +158,20 @@ calendar of ten thousand years is added in 1 to 3 s, and a question about four o
 `breaks` is as quick as a search, plus under a second for each million lines.
 
 ## What's proved and what isn't
+The proofs cover working out answers and changing the book. That each command passes on its
+arguments, and prints or saves the result, is only tested. So is the choice of a guess: an answer
+about projected days is proved to follow the plans and guesses, but a guess can be wrong.
+
 **Proved**
-- **The answers** (src/answers.stet). The text of a `count`, an `nth` or a `free` is what you'd get
-  by going through the people's rosters day by day, with their changes, plans and guesses. No day is
-  called shared when one of them is away, and a search gives the first match, or none only if there
-  is none. That covers combining cycles, the running counts and skipping whole periods.
-- **The marks.** Each date in those answers is marked as projected just if it's outside the calendar
-  of someone who was asked about, and a count is split by the same rule. A line of `days` has that
-  day's place and the right marks.
+- **The answers** (src/answers.stet). `count`, `nth` and `free` give what you'd get by going through
+  everyone's days one by one, with their changes, plans and guesses. A search gives the first match,
+  and finds nothing only if there's none.
 - **Breaks** (src/answers.stet). The list has every break that's long enough and nothing else, each
-  whole, once and in date order. With no `--days`, they have just the days that `count` counts. A
-  break's line has its dates and its size, and is marked just if any of its days is projected.
+  once and in date order. A break is cut only at the ends of the span, and its line has the right
+  dates and number of days. With no `--days`, the breaks have just the days that `count` counts.
+- **The marks.** A date in those answers is marked as projected exactly when it's outside the
+  calendar of someone who was asked about. A count is split by the same rule, and a break is marked
+  exactly when it has such a day. A line of `days` rightly says home or away, with the right marks.
 - **Changes.** A one-time change wins, both for one person's day and in a shared answer, and neither
   a plan nor a guess stands in for a recorded day. Changing or undoing a span touches no other day.
 - **Plans** (src/books.stet). After planning a span, each day in it that's neither recorded nor
@@ -177,29 +180,27 @@ calendar of ten thousand years is added in 1 to 3 s, and a question about four o
   accepted pattern has just the days that its marks and counts say (src/patterns.stet).
 - **The book** (src/books.stet). Adding, changing or removing someone leaves everyone else alone. A
   new calendar brings its own guesses, and keeps that person's changes and all of their plans.
-- **Parsing** (src/calendars.stet). An accepted calendar has a day for each `home` and `away`
-  outside its comments, in order, and no other day. Each line's first word falls on that line's
-  date.
-- **Saving** (src/storage.stet). The bytes that are made for a book are never refused, and load as
-  the same people, calendars, guesses, planned days and changes. Bytes with a wrong checksum are
-  refused.
-- **Files** (src/main.stet). Only one function writes, and it never replaces a file that it couldn't
-  read as a book. A question never calls it, and nor does an `add` whose calendar is refused, or a
-  `plan` whose pattern is.
+- **Reading a calendar** (src/calendars.stet). An accepted calendar has a day for each `home` and
+  `away`, in order, and no other day. Each line's first `home` or `away` falls on that line's date.
+  Whatever follows a `#` on a line is left out, even if it's a spreadsheet's `#N/A`.
+- **Saving** (src/storage.stet). A book that's saved intact opens again with the same people,
+  calendars, guesses, planned days and changes. One with a wrong checksum is refused.
+- **Files** (src/main.stet). A file that can't be read as a book is never replaced. A question never
+  writes to a file, and nor does an `add` or a `plan` whose calendar or pattern is refused.
 
-The proofs are about calls that return, so they don't rule out a panic or an endless loop. They
-assume the claims of Stet's own library, such as those on dates and on its binary format.
+The proofs don't rule out a crash or an endless loop. They assume the claims of Stet's own library,
+such as those on dates and on its binary format.
 
-**Checked on every `add`:** each day of the compressed calendar is the day that was parsed, or else
+**Checked on every `add`:** each day of the compressed calendar is the day that was read, or else
 nothing is saved. **Checked on every read of a book:** its checksum and its running counts.
 
 **Only tested**
-- Which cycles are discovered and projected, and so the rule about leave. Each end is compared with
-  a slow model of the whole rule, which is given the pieces that were discovered, on calendars that
-  are drawn near its limits. Rosters with drawn leave, and schools, are tried for up to six years,
-  and long cycles for four to seven turns.
-- That each command hands its arguments to the proved functions, and prints or saves their result.
-  Drawn sessions are compared with a day-by-day model, and so are ten thousand years.
+- Which cycles are discovered and projected, and so the rule about leave. The tests try schools and
+  rosters with random leave for up to six years, and long cycles for four to seven turns. They also
+  compare guesses with a slow model of the rule, but it's given the pieces that the program found,
+  so it can't notice a cycle that was missed.
+- The commands from start to finish, including which day is today. Random sessions, and calendars of
+  ten thousand years, are compared with a day-by-day model.
 - That a well-formed calendar or pattern is accepted, that a bad pattern is refused, and the
   messages for both.
 - That a blank cell never moves the days after it, and that a comment never hides the next line.
