@@ -153,6 +153,31 @@ test "a long break that's part of the cycle does come round again" with scenario
   })
 }
 
+fn three_long_swings() -> Text {
+  written((".".repeat(120) + "H".repeat(120)).repeat(3), "2025-01-06")
+}
+
+test "a long swing carries on in step after three turns" with scenarios {
+  with_book(() => {
+    expect printed("add sam -", input: three_long_swings())
+      == "sam: 720 days from 2025-01-06 to 2026-12-26, in 6 pieces with 0 exceptions\n"
+    expect printed("free --from 2026-12-27") == "2027-04-26 (projected) to 2027-05-02 (projected)\n"
+  })
+}
+
+test "a boarder keeps the summer, with or without every second weekend at home" with scenarios {
+  fortnight = ".".repeat(12) + "HH"
+  term = each(".".repeat(68), worked(fortnight, 68))
+  year = (term + "H".repeat(16)).repeat(3) + term + "H".repeat(44)
+  scenarios.run(main, autostart: false, () => {
+    expect printed("add kim -", input: written(year.repeat(3), "2025-02-03"))
+      == "kim: 1,092 days from 2025-02-03 to 2028-01-30, in 1 piece with 0 exceptions\n"
+    expect printed("count 2028-12-16 2029-01-28")
+      == "44 days together from 2028-12-16 (projected) to 2029-01-28 (projected): "
+        + "0 recorded, 44 projected\n"
+  })
+}
+
 test "a saved book keeps its projections until the calendar is added again" with scenarios {
   // This has year_at_the_mine(), as saved by a version that projected it by a 364-day cycle.
   saved = "81dda362446d696e6585df30f461eaa093eb63eca104430a9e221b241486189340196c016218bd581800c0"
