@@ -14,6 +14,7 @@ pub type Reason =
   | long_cycle
   | long_cycle_fits
   | school
+  | exact
   | none_fits
 
 // Returns the `size` days after the calendar, and the part of the rule that decided them. The rule
@@ -22,6 +23,10 @@ pub fn next_days(picture: Str, stored: [Stretch], size: Int) -> (Text, Reason) {
   first = max(picture.size - 364, 0)
   (routine, reason) = routine_of(picture, stored)
   after = List.filled_by(size, at => picture.size + at)
+  if not keeps_roster(picture, stored) and exact_turn(picture) is some(turn) {
+    return (after.map(at => turn[at % turn.size]).utf8_lossy(), :exact)
+  }
+
   followed = routine
     else return (
       after.map(at => picture[first + (at - first) % (picture.size - first)]).utf8_lossy(),
@@ -41,6 +46,23 @@ pub fn next_days(picture: Str, stored: [Stretch], size: Int) -> (Text, Reason) {
   }
 
   (after.map(at => year[(at - first) % 364]).utf8_lossy(), :school)
+}
+
+// Whether a roster fits, and neither a longer cycle nor a school year outranks it.
+pub fn keeps_roster(picture: Str, stored: [Stretch]) -> Bool {
+  (some(roster), :roster | :roster_over_cycle) = routine_of(picture, stored) else return false
+  not is_school(picture, roster)
+}
+
+// Returns the shortest turn that, repeated twice or more, gives the whole picture.
+fn exact_turn(picture: Str) -> Str? {
+  for period in 1..=366 {
+    if picture.size >= 2 * period and picture.starts_with(picture[period..]) {
+      return picture[..period]
+    }
+  }
+
+  none
 }
 
 fn routine_of(picture: Str, stored: [Stretch]) -> (Stretch?, Reason) {

@@ -311,6 +311,49 @@ test "the drawn calendars reach each part of the rule, five times or more" {
   expect Reason.all.filter(reason => reasons.count(found => found == reason) < 5) == []
 }
 
+// Returns one turn of a swing, of days with no pattern, or of terms and holidays in about a year.
+fn drawn_cycle(edit rng: random.Rng) -> Text {
+  period = [rng.between(2, 366), rng.between(350, 366), 364, 366][rng.below(4)]
+  match rng.below(4) {
+    0 => with_leave(".".repeat(period), [(0, rng.between(1, period - 1))])
+    1 => List.filled_by(period, _ => ["H", "."][rng.below(2)]).join("")
+    else => {
+      in_term = [".", "............HH", weekdays][rng.below(3)]
+      term = worked(in_term, 7 * rng.between(6, 12)) + "H".repeat(7 * rng.between(1, 3))
+      with_leave(worked(term, period), [(0, rng.between(1, period / 6 + 1))])
+    }
+  }
+}
+
+test "an exact calendar carries on in step at each end, unless it keeps a roster" (seed: u64) {
+  set_time_limit(120s)
+  var rng = random.new(seed)
+  cycle = drawn_cycle(edit rng)
+  turn = worked(cycle, cycle.size, start: rng.below(cycle.size))
+  picture = worked(turn, 2 * turn.size + [0, rng.below(3 * turn.size)][rng.below(2)])
+  if not plain_rule.keeps_roster(picture, stretches(picture, :later)) {
+    expect projected(picture, :later, 800) == worked(turn, 800, start: picture.size)
+  }
+
+  if not plain_rule.keeps_roster(backwards(picture), stretches(picture, :earlier)) {
+    expect projected(picture, :earlier, 800) == worked(turn, 800, start: -800)
+  }
+}
+
+test "each end follows the whole rule, if a calendar is exact or only just isn't" (seed: u64) {
+  set_time_limit(120s)
+  var rng = random.new(seed)
+  turn = drawn_cycle(edit rng) + ["", "H"][rng.below(2)]
+  size = 2 * turn.size + [-1, 0, rng.below(2 * turn.size)][rng.below(3)]
+  odd_days = List.filled_by(rng.below(2), _ => [0, size - 1, rng.below(size)][rng.below(3)])
+  _ = expect_whole_rule(flipped(worked(turn, size), odd_days))
+}
+
+test "an exact cycle comes before the 52 weeks of a school that outranks its roster" {
+  turn = school([(10, 2), (10, 2), (10, 2), (9, 6)])
+  expect_next(turn.repeat(3), turn)
+}
+
 test "the roster with the most days right wins, then the shortest, then the nearest" {
   extra_day_off = mine + flipped(mine, [13])
   expect_next(extra_day_off.repeat(3) + mine.repeat(4), extra_day_off)
