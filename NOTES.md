@@ -23,6 +23,8 @@
 9. With no `--days`, the breaks have just the days that `count` counts for the same span and people,
    each once.
 10. A break is never split across two lines.
+11. A calendar that repeats exactly carries on in step at each end, unless a roster fits there and
+    isn't outranked.
 
 ## Other rules
 - A calendar's lines end with LF or CR LF. Lines that are separated by CR alone are refused.
@@ -34,12 +36,15 @@
 - A cycle of 56 days or fewer outranks a fitting roster only if it's longer than that roster, and
   has the period of the nearest routine.
 - Of two fitting rosters with the same length and days right, the one worked nearer that end wins.
+- A roster that a school year outranks gives way to an exact cycle too, so that cycle is projected
+  and not the 52 weeks.
 - An end's routine is its fitting roster. If none fits, or it's outranked, it's the fitting cycle of
   over 56 days that has four exact turns (the one with the most days right, and then the longest).
   Failing that, it's the nearest piece that reaches into that end's 52 weeks, has both kinds of day,
   repeats at least twice and lasts four weeks (or the whole calendar). So leave at the end isn't
   projected, unless it has lasted a year.
-- The routine is projected. With none, those 52 weeks repeat, or the whole calendar if it's shorter.
+- Unless an exact cycle comes first, the routine is projected. With none, those 52 weeks repeat, or
+  the whole calendar if it's shorter.
 - They also repeat for a school: a calendar of two years or more, whose end year shares a term (four
   like weeks) with the year beside it, and predicts that year better than its routine does. An
   exception then repeats only if both years had it.

@@ -102,8 +102,12 @@ one with the most days right, and then the shortest. Two things outrank it:
 - **A school year.** With two years or more, the end year repeats if it shares a term with the year
   beside it, and is a better guide to that year than the roster is.
 
-Where no roster or long cycle fits, and it isn't a school's calendar, the nearest repeating stretch
-is projected, or else the 52 weeks themselves.
+**An exact calendar** is two or more exact turns of a cycle of up to 366 days, starting and stopping
+anywhere in a turn. The shortest such cycle is projected, ahead of any other guess, except at an end
+where a roster fits and isn't outranked.
+
+Where no roster or long cycle fits, and the calendar is neither exact nor a school's, the nearest
+repeating stretch is projected, or else the 52 weeks themselves.
 
 **The rule's limit.** A calendar can't always tell leave from a long cycle.
 - A cycle of over 56 days that looks like a short roster with leave loses its long break, until the

@@ -35,6 +35,18 @@ pub fn long_cycles(calendar: Calendar, weeks: Span) -> List<Piece> {
   in_step(calendar, weeks, worked)
 }
 
+// Returns the shortest cycle of which the whole calendar is two or more exact turns.
+pub fn exact_cycle(calendar: Calendar) -> Cycle? {
+  days = calendar.days
+  for period in 1..=min(days.size / 2, max_period) {
+    if days.differences_at_shift(period) == 0 {
+      return Cycle(calendar.start, Bits.from_words(period, at => days.word_at(at)))
+    }
+  }
+
+  none
+}
+
 // Returns a piece for each cycle that the weeks keep in step with, apart from leave and odd days.
 fn in_step(calendar: Calendar, weeks: Span, worked: [Cycle]) -> List<Piece> {
   spells = leave_spells(calendar, weeks)

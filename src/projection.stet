@@ -39,10 +39,15 @@ pub fn project(calendar: Calendar, recorded: Timeline, direction: Direction) -> 
     best_long_cycle(calendar, nearest_year) else nearest
   }
 
-  routine = chosen else return repeat(nearest_year, day => recorded.is_home(day))
-  if whole.size() < 2 * year or not is_yearly(calendar, routine, nearest_year, inward) {
-    return routine.cycle
+  is_school = chosen is some(routine)
+    and whole.size() >= 2 * year
+    and is_yearly(calendar, routine, nearest_year, inward)
+  if (is_school or not follows_roster) and fitting.exact_cycle(calendar) is some(exact) {
+    return exact
   }
+
+  routine = chosen else return repeat(nearest_year, day => recorded.is_home(day))
+  if not is_school { return routine.cycle }
 
   // An exception is only carried on if it came in both years.
   repeat(nearest_year, day => {

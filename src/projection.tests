@@ -405,6 +405,7 @@ test "four weeks all away aren't a term, even with the same leave each year" {
 test "where no roster fits, two turns are enough for a routine" {
   turn = List.filled_by(200, at => if at * at % 211 < 100 { "H" } else { "." }).join("")
   expect_next(turn.repeat(2), turn)
+  expect_next(".".repeat(30) + turn.repeat(2), turn)  // This calendar isn't exact.
 }
 
 // Two years at school, with too many public holidays for a roster to fit.
