@@ -5,7 +5,7 @@ import server/scenarios {
   CommandResult, check_all_or_nothing, check_concurrent, read_file, read_file_bytes, run_command,
   write_file,
 }
-import ./samples { day_of, flipped, mine, shifts, weekdays, with_leave, worked, written }
+import ./samples { day_of, flipped, mine, school, shifts, weekdays, with_leave, worked, written }
 
 // Sam's calendar ends on 2027-03-28, and Jo's on 2027-03-21.
 fn sam() -> Text { written(flipped(mine.repeat(4), [26]), "2027-01-04") }
@@ -175,6 +175,27 @@ test "a boarder keeps the summer, with or without every second weekend at home" 
     expect printed("count 2028-12-16 2029-01-28")
       == "44 days together from 2028-12-16 (projected) to 2029-01-28 (projected): "
         + "0 recorded, 44 projected\n"
+  })
+}
+
+test "one day off sick doesn't come round again" with scenarios {
+  summer = "H".repeat(28)
+  first_year = summer + school([(9, 2), (12, 2), (9, 2), (10, 2)])
+  second_year = summer + school([(10, 2), (11, 2), (9, 2), (10, 2)])
+
+  // Besides their weeks off, they're at home on these days. Day 429 is Wednesday 2027-03-10.
+  days_off = [88, 147, 347, 429, 518, 711]
+  with_book(() => {
+    expect added("kids", flipped(first_year + second_year, days_off))
+      == "kids: 728 days from 2026-01-05 to 2028-01-02, in 4 pieces with 2 exceptions\n"
+    expect printed("days kids 2028-03-07 2028-03-11") == """
+      2028-03-07 (projected) away
+      2028-03-08 (projected) away
+      2028-03-09 (projected) away
+      2028-03-10 (projected) away
+      2028-03-11 (projected) home
+
+      """
   })
 }
 
