@@ -27,13 +27,13 @@ pub fn next_days(picture: Str, stored: [Stretch], size: Int) -> (Text, Reason) {
     return (after.map(at => turn[at % turn.size]).utf8_lossy(), :exact)
   }
 
-  followed = routine
-    else return (
-      after.map(at => picture[first + (at - first) % (picture.size - first)]).utf8_lossy(),
-      reason,
-    )
-
+  followed = routine else return (worked_again(picture, picture[first..], size), reason)
   if not is_school(picture, followed) {
+    if followed.turn.size == 364 {
+      weeks = List.filled_by(364, at => followed.day(first + at))
+      return (worked_again(picture, weeks, size), reason)
+    }
+
     return (after.map(at => followed.day(at)).utf8_lossy(), reason)
   }
 
@@ -45,7 +45,43 @@ pub fn next_days(picture: Str, stored: [Stretch], size: Int) -> (Text, Reason) {
     }
   }
 
-  (after.map(at => year[(at - first) % 364]).utf8_lossy(), :school)
+  is_settled = reason is :roster | :roster_over_cycle
+    and has_four_turns(picture, followed.turn.size)
+  (worked_again(picture, year, size, if is_settled { followed } else { none }), :school)
+}
+
+// Returns `size` days that repeat a guess at the picture's last weeks, without the school that was
+// briefly missed in just one year. A day off that the roster gave isn't missed.
+fn worked_again(picture: Str, weeks: [u8], size: Int, roster: Stretch? = none) -> Text {
+  first = picture.size - weeks.size
+  var guess = copy weeks
+  brief = picture.split('.').map(row => (if row.size < 7 { "b" } else { "H" }).repeat(row.size))
+  rows = brief.join(".")
+  for term in shared_terms(picture) {
+    for at in max(first, 364)..picture.size {
+      if picture[at] == 'H' and roster?.day(at) == 'H' { continue }
+      if term.day(at) == '.' and (rows[at], rows[at - 364]) is ('b', '.') | ('.', 'b') {
+        guess[at - first] = '.'
+      }
+    }
+  }
+
+  List.filled_by(size, at => guess[at % guess.size]).utf8_lossy()
+}
+
+// Returns each four like weeks of the last 52 that the year before has too.
+fn shared_terms(picture: Str) -> List<Stretch> {
+  var terms = List<Stretch>()
+  for start in max(picture.size - 364, 364)..=picture.size - 28 {
+    week = picture[start..start + 7]
+    is_shared = picture[start..start + 28] == week.repeat(4)
+      and picture[start - 364..start - 336] == week.repeat(4)
+    if is_shared and week.has('H') and week.has('.') {
+      terms.push(Stretch { start, end: start + 28, turn: week })
+    }
+  }
+
+  terms
 }
 
 // Whether a roster fits, and neither a longer cycle nor a school year outranks it.
@@ -97,14 +133,8 @@ fn is_school(picture: Str, routine: Stretch) -> Bool {
   year_before = List.filled_by(364, at => picture.size - 728 + at)
   year_misses = year_before.count(at => picture[at] != picture[at + 364])
   routine_misses = year_before.count(at => picture[at] != routine.day(at))
-  year_misses < routine_misses and any start in picture.size - 364..=picture.size - 28 {
-    week = picture[start..start + 7]
-    week.has('H')
-      and week.has('.')
-      and picture[start..start + 28] == week.repeat(4)
-      and picture[start - 364..start - 336] == week.repeat(4)
-      and carries_on(picture, routine, Stretch { start, end: start + 28, turn: week })
-  }
+  year_misses < routine_misses
+    and shared_terms(picture).any(term => carries_on(picture, routine, term))
 }
 
 fn carries_on(picture: Str, routine: Stretch, term: Stretch) -> Bool {

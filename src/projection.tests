@@ -453,6 +453,72 @@ test "days off in some terms never cost a school its summer" (seed: u64) {
   expect_summer_is_kept(seed)
 }
 
+// Returns years at a school with this week. Its holidays may move or stay, and its days off may be
+// new each year or come again. The first nine weeks of each year have neither.
+fn years_with_absences(edit rng: random.Rng, week: Str, count: Int) -> Text {
+  (drift, most_new) = (rng.between(1, 3), [1, 3, 12][rng.below(3)])
+  var years = "", days_off = List<(Int, Int)>()
+  for _ in 0..count {
+    holidays = [63, 154, 238].map(start => (start + 7 * rng.below(drift), 14))
+    days_off.retain(_ => rng.below(3) > 0)
+    for _ in 0..rng.between(1, most_new) {
+      days_off.push((rng.between(63, 321), [1, rng.between(1, 7)][rng.below(2)]))
+    }
+
+    years.add(with_leave(week.repeat(52), holidays + days_off + [(322, 42)]))
+  }
+
+  years
+}
+
+fn drawn_week(edit rng: random.Rng) -> Str {
+  [weekdays, weekdays, "......H", "..H..HH"][rng.below(4)]
+}
+
+// Counts the days in the row at home that has this day.
+fn row_size(picture: Str, day: Int) -> Int {
+  start = picture[..day].find_last('.').map(away => away + 1) else 0
+  picture[start..].find_or_end('.')
+}
+
+test "where the 52 weeks repeat, school that's briefly missed in one year isn't missed again" (
+  seed: u64,
+) {
+  set_time_limit(120s)
+  var rng = random.new(seed)
+  for _ in 0..10 {
+    week = drawn_week(edit rng)
+    years = years_with_absences(edit rng, week, rng.between(3, 7))
+    picture = years[7 * rng.below(52)..].first_bytes([728, rng.between(728, 6 * 364)][rng.below(2)])
+    direction = Direction.all[rng.below(2)]
+    calendar = calendar_of(picture)
+    guess = project(calendar, discovery.compress(calendar), direction)
+    if guess.period != 364 { continue }
+
+    first = if direction is :later { picture.size - 728 } else { 0 }
+    for day in first..first + 364 {
+      if week[day % 7] == 'H' or picture[day] == picture[day + 364] { continue }
+      missed = if picture[day] == 'H' { day } else { day + 364 }
+      expect row_size(picture, missed) >= 7 or not guess.is_home(day)
+    }
+  }
+}
+
+test "each end of a school with absences follows the whole rule, even under two years" (seed: u64) {
+  set_time_limit(120s)
+  var rng = random.new(seed)
+  years = years_with_absences(edit rng, drawn_week(edit rng), 5)
+  size = [rng.between(380, 727), 728, rng.between(729, 4 * 364)][rng.below(3)]
+  _ = expect_whole_rule(years[rng.below(364)..][..size])
+}
+
+// These end years share a term with the year before, in the last weeks of the former roster.
+test "a new roster's own days off aren't missed school" {
+  (turn, weeks) = each(("....HHH", 46), ("....HHH", 48), (".....HH....HHH", 44))
+  end_year = weekdays.repeat(52 - weeks) + worked(turn, 7 * weeks)
+  expect_next(weekdays.repeat(104) + end_year, end_year)
+}
+
 test "days off that fall evenly are chance at first, and then a new routine" {
   years = years_with_days_off()
   turn = weekdays + "H".repeat(7)
