@@ -1,9 +1,12 @@
 # Notes
 
 ## Open questions
-- Is a fourth cell the right way for `breaks` to mark projected days? Its ticket asks for three cells
-  with plain dates, but rule 3 still has to hold. So the dates stay plain, and a break that has any
-  projected day ends with `,projected`. That doesn't say which of its days are projected.
+- Are a new roster's own days off "missed school"? Two years of `5a2h` and then 46 to 48 weeks of
+  `4a3h` pass for a school. Rule 12 would make every Friday a day away, but that guess was also to
+  stay as it is. So it stays: a day at home in the end year isn't missed school if the fitting
+  roster has it at home, has four exact turns, and is outranked only by the school year.
+- Does rule 12 need two whole years? It's taken not to: it covers the days that a shorter calendar
+  has in both years, if they include a term.
 
 ## Rules that must always hold
 1. Every day that I entered, leave included, reads back exactly as I entered it.
@@ -25,6 +28,8 @@
 10. A break is never split across two lines.
 11. A calendar that repeats exactly carries on in step at each end, unless a roster fits there and
     isn't outranked.
+12. Where the 52 weeks repeat and share a term, school that's missed in only one year, within under
+    seven days at home, isn't missed again.
 
 ## Other rules
 - A calendar's lines end with LF or CR LF. Lines that are separated by CR alone are refused.

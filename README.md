@@ -40,7 +40,7 @@ is cut there, and `--days` keeps those that are still that long.
     2028-04-20,2028-04-23,4,projected
 
 The dates are always plain. If any day of a break is [projected](#projected-days), its line says so
-in a fourth cell. If there's no break, nothing is printed.
+in a fourth cell, but doesn't say which days. If there's no break, nothing is printed.
 
 ## Calendars
 A line has a date, and then `home` or `away` for that day and for as many of the next ones as you
@@ -108,6 +108,11 @@ where a roster fits and isn't outranked.
 
 Where no roster or long cycle fits, and the calendar is neither exact nor a school's, the nearest
 repeating stretch is projected, or else the 52 weeks themselves.
+
+**A day off school** doesn't come round again, wherever the 52 weeks repeat and share a term with
+the year beside them. Take a day of the week that the term has at school. If only one of the two
+years has it at home, in a row of under seven days at home with weekends included, it's guessed as a
+school day. That goes for a public holiday that has moved, too.
 
 **The rule's limit.** A calendar can't always tell leave from a long cycle.
 - A cycle of over 56 days that looks like a short roster with leave loses its long break, until the

@@ -92,6 +92,11 @@ fn worked_cycles(calendar: Calendar, span: Span, period: Int, turns: Int) -> Lis
   found
 }
 
+// Whether the day is in a run of days at home that's long enough to be leave.
+pub fn is_leave(calendar: Calendar, day: Int) -> Bool {
+  leave_spells(calendar, Span { start: day, end: day + 1 }).any(spell => spell.has(day))
+}
+
 // Returns the runs of days at home that are long enough to be leave, counting their days on both
 // sides of the weeks' edge.
 fn leave_spells(calendar: Calendar, weeks: Span) -> List<Span> {

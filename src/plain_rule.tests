@@ -45,8 +45,8 @@ pub fn next_days(picture: Str, stored: [Stretch], size: Int) -> (Text, Reason) {
     }
   }
 
-  is_settled = reason is :roster | :roster_over_cycle
-    and has_four_turns(picture, followed.turn.size)
+  is_settled =
+    reason is :roster | :roster_over_cycle and has_four_turns(picture, followed.turn.size)
   (worked_again(picture, year, size, if is_settled { followed } else { none }), :school)
 }
 

@@ -46,15 +46,49 @@ pub fn project(calendar: Calendar, recorded: Timeline, direction: Direction) -> 
     return exact
   }
 
-  routine = chosen else return repeat(nearest_year, day => recorded.is_home(day))
-  if not is_school { return routine.cycle }
+  if chosen is some(routine) and not is_school and routine.cycle.period != year {
+    return routine.cycle
+  }
 
-  // An exception is only carried on if it came in both years.
-  repeat(nearest_year, day => {
-    is_home = recorded.is_home(day)
-    is_usual = is_home == recorded.is_home(day + inward)
-    if is_usual { is_home } else { recorded.piece_at(day).cycle.is_home(day) }
+  // The 52 weeks repeat, whether for a school, as the routine itself or for want of one.
+  weeks = repeat(nearest_year, day => {
+    if is_school { return is_usually_home(recorded, day, inward) }
+    chosen?.cycle.is_home(day) else recorded.is_home(day)
   })
+
+  // A new roster can pass for a school while the year still has a few weeks of the former one. The
+  // days off that it has settled into weren't missed.
+  var missed = missed_school(calendar, nearest_year, inward)
+  if follows_roster
+      and chosen is some(best)
+      and fitting.has_four_turns(calendar, nearest_year, best.cycle.period) {
+    missed.retain(day => not (calendar.is_home(day) and best.cycle.is_home(day)))
+  }
+
+  repeat(nearest_year, day => weeks.is_home(day) and not missed.has(day))
+}
+
+// An exception is only carried on if it came in both years.
+fn is_usually_home(recorded: Timeline, day: Int, inward: Int) -> Bool {
+  is_home = recorded.is_home(day)
+  is_usual = is_home == recorded.is_home(day + inward)
+  if is_usual { is_home } else { recorded.piece_at(day).cycle.is_home(day) }
+}
+
+// Returns the days of the nearest year that a shared term has at school, and that just one of the
+// two years has at home, in too short a row to be a holiday.
+fn missed_school(calendar: Calendar, nearest_year: Span, inward: Int) -> List<Int> {
+  terms = shared_terms(calendar, nearest_year, inward)
+  compared = in_both_years(calendar, nearest_year, inward)
+  var missed = List<Int>()
+  for day in compared.start..compared.end {
+    if calendar.is_home(day) == calendar.is_home(day + inward) { continue }
+    day_off = if calendar.is_home(day) { day } else { day + inward }
+    is_school_day = terms.any(start => not calendar.is_home(start + (day - start).floor_mod(7)))
+    if is_school_day and not fitting.is_leave(calendar, day_off) { missed.push(day) }
+  }
+
+  missed
 }
 
 // Returns the fitting roster with the most days right, then the shortest, then the nearest the end.
@@ -101,10 +135,8 @@ fn is_yearly(calendar: Calendar, routine: Piece, nearest_year: Span, inward: Int
 
   // A new roster or a new crew is a poor guide to the other year too, but has no term in both.
   year_is_right > routine_is_right
-    and any start in nearest_year.start..=nearest_year.end - convincing_days {
-      is_term(calendar, start, inward)
-        and keeps_term(calendar, routine, nearest_year, start, inward)
-    }
+    and shared_terms(calendar, nearest_year, inward)
+      .any(start => keeps_term(calendar, routine, nearest_year, start, inward))
 }
 
 // Whether the routine carries on the term at `start`, and isn't a new roster that has replaced it.
@@ -143,6 +175,23 @@ fn follows_week(calendar: Calendar, routine: Piece, span: Span, week: Cycle) -> 
   any first in span.start..span.start + routine.cycle.period {
     every day in first..first + convincing_days { routine.cycle.is_home(day) == week.is_home(day) }
   }
+}
+
+// Returns the days of the nearest year for which the calendar has the year beside it too.
+fn in_both_years(calendar: Calendar, nearest_year: Span, inward: Int) -> Span {
+  whole = calendar.span()
+  nearest_year.overlap(Span { start: whole.start - inward, end: whole.end - inward })
+}
+
+// Returns each day of the nearest year that starts a term which the year beside it has too.
+fn shared_terms(calendar: Calendar, nearest_year: Span, inward: Int) -> List<Int> {
+  compared = in_both_years(calendar, nearest_year, inward)
+  var starts = List<Int>()
+  for start in compared.start..=compared.end - convincing_days {
+    if is_term(calendar, start, inward) { starts.push(start) }
+  }
+
+  starts
 }
 
 // Whether the weeks from `start` are alike, have both kinds of day, and are in the other year too.
