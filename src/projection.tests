@@ -512,6 +512,17 @@ test "each end of a school with absences follows the whole rule, even under two 
   _ = expect_whole_rule(years[rng.below(364)..][..size])
 }
 
+test "a sick day from before both years isn't carried on by the routine" {
+  holidays = [(63, 42), (168, 14), (266, 14)]
+  public_holidays = [190, 204, 231, 303, 304]
+  usual = flipped(with_leave(weekdays.repeat(52), holidays + [(343, 14)]), public_holidays)
+  moved = flipped(
+    with_leave(weekdays.repeat(52), holidays[..2] + [(259, 14), (350, 14)]),
+    public_holidays + [226, 274],
+  )
+  expect projected(flipped(usual, [235]) + usual + moved, :later, 364)[235] == '.'
+}
+
 // These end years share a term with the year before, in the last weeks of the former roster.
 test "a new roster's own days off aren't missed school" {
   (turn, weeks) = each(("....HHH", 46), ("....HHH", 48), (".....HH....HHH", 44))
