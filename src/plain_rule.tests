@@ -51,7 +51,8 @@ pub fn next_days(picture: Str, stored: [Stretch], size: Int) -> (Text, Reason) {
 }
 
 // Returns `size` days that repeat a guess at the picture's last weeks, without the school that was
-// briefly missed in just one year. A day off that the roster gave isn't missed.
+// briefly missed in just one of the last two years, or in just one of them all. A day off that the
+// roster gave isn't missed.
 fn worked_again(picture: Str, weeks: [u8], size: Int, roster: Stretch? = none) -> Text {
   first = picture.size - weeks.size
   var guess = copy weeks
@@ -60,9 +61,9 @@ fn worked_again(picture: Str, weeks: [u8], size: Int, roster: Stretch? = none) -
   for term in shared_terms(picture) {
     for at in max(first, 364)..picture.size {
       if picture[at] == 'H' and roster?.day(at) == 'H' { continue }
-      if term.day(at) == '.' and (rows[at], rows[at - 364]) is ('b', '.') | ('.', 'b') {
-        guess[at - first] = '.'
-      }
+      years = List.filled_by(at / 364 + 1, back => rows[at - 364 * back]).utf8_lossy()
+      is_missed = years[..2].trim_chars(".") == "b" or years.trim_chars(".") == "b"
+      if term.day(at) == '.' and is_missed { guess[at - first] = '.' }
     }
   }
 

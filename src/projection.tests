@@ -492,14 +492,21 @@ test "where the 52 weeks repeat, school that's briefly missed in one year isn't 
     picture = years[7 * rng.below(52)..].first_bytes([728, rng.between(728, 6 * 364)][rng.below(2)])
     direction = Direction.all[rng.below(2)]
     calendar = calendar_of(picture)
-    guess = project(calendar, discovery.compress(calendar), direction)
+
+    // Any of its years may be the cycle that it's stored by.
+    stored_year = Cycle(0, bits_of(picture[364 * rng.below(picture.size / 364)..][..364]))
+    one_piece = Timeline([discovery.fit(calendar, calendar.span(), stored_year)])
+    guess = project(calendar, [discovery.compress(calendar), one_piece][rng.below(2)], direction)
     if guess.period != 364 { continue }
 
     first = if direction is :later { picture.size - 728 } else { 0 }
     for day in first..first + 364 {
-      if week[day % 7] == 'H' or picture[day] == picture[day + 364] { continue }
-      missed = if picture[day] == 'H' { day } else { day + 364 }
-      expect row_size(picture, missed) >= 7 or not guess.is_home(day)
+      if week[day % 7] == 'H' { continue }
+      every_year = List.filled_by(7, at => day % 364 + 364 * at)
+      for days in [[day, day + 364], every_year] {
+        [missed] = days.filter(at => picture.get(at) == 'H') else continue
+        expect row_size(picture, missed) >= 7 or not guess.is_home(day)
+      }
     }
   }
 }
