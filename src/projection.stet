@@ -75,20 +75,33 @@ fn is_usually_home(recorded: Timeline, day: Int, inward: Int) -> Bool {
   if is_usual { is_home } else { recorded.piece_at(day).cycle.is_home(day) }
 }
 
-// Returns the days of the nearest year that a shared term has at school, and that just one of the
-// two years has at home, in too short a row to be a holiday.
+// Returns the days of the nearest year that a shared term has at school, and that just one year has
+// at home, in too short a row to be a holiday.
 fn missed_school(calendar: Calendar, nearest_year: Span, inward: Int) -> List<Int> {
   terms = shared_terms(calendar, nearest_year, inward)
   compared = in_both_years(calendar, nearest_year, inward)
   var missed = List<Int>()
   for day in compared.start..compared.end {
-    if calendar.is_home(day) == calendar.is_home(day + inward) { continue }
-    day_off = if calendar.is_home(day) { day } else { day + inward }
     is_school_day = terms.any(start => not calendar.is_home(start + (day - start).floor_mod(7)))
-    if is_school_day and not fitting.is_leave(calendar, day_off) { missed.push(day) }
+    if is_school_day
+        and years_at_home(calendar, day, inward) is [day_off]
+        and not fitting.is_leave(calendar, day_off) {
+      missed.push(day)
+    }
   }
 
   missed
+}
+
+// Returns this day in each of the nearest two years that has it at home. If neither does, it looks
+// at the other years, since a routine of 52 weeks may have come from one of those.
+fn years_at_home(calendar: Calendar, day: Int, inward: Int) -> List<Int> {
+  nearest = [day, day + inward].filter(other => calendar.is_home(other))
+  if not nearest.is_empty() { return nearest }
+
+  whole = calendar.span()
+  every_year = List.filled_by(whole.size().ceil_div(year), years => day + years * inward)
+  every_year.filter(other => whole.has(other) and calendar.is_home(other))
 }
 
 // Returns the fitting roster with the most days right, then the shortest, then the nearest the end.
