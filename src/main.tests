@@ -668,6 +668,17 @@ test "a bad calendar leaves the book alone, and projected days can't be added" w
   })
 }
 
+test "a calendar with a spreadsheet's error is refused, and nothing is saved" with scenarios {
+  input = "2027-01-03,home\n" + each("2027-01-04,away,#N/A,home,home\n", "#REF!,away,home\n")
+  refusal = refused("line 2: a cell has a spreadsheet's error, such as #N/A or #REF!")
+  with_book(() => {
+    before = read_file_bytes("book")
+    expect run_command("book add sam -", input: input) == refusal
+    expect run_command("new add sam -", input: input) == refusal
+    expect read_file_bytes("book") == before and read_file_bytes("new") is none
+  })
+}
+
 test "a file that isn't a book is neither read nor overwritten" with scenarios {
   with_book(() => {
     damaged = refused("the book is damaged, or that file isn't a book")
