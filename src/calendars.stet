@@ -80,6 +80,21 @@ spec fn starts_on(line: [u8], day: Int) -> Bool {
     and time.epoch_day(date) == day
 }
 
+// Whether what looks like the line's comment is really a cell that a spreadsheet couldn't work out.
+spec fn has_error_cell(line: [u8]) -> Bool {
+  opaque
+
+  at = line.find_or_end('#')
+  appears_at(line, "#N/A", at)
+    or appears_at(line, "#REF!", at)
+    or appears_at(line, "#VALUE!", at)
+    or appears_at(line, "#DIV/0!", at)
+    or appears_at(line, "#NAME?", at)
+    or appears_at(line, "#NUM!", at)
+    or appears_at(line, "#NULL!", at)
+    or appears_at(line, "#ERROR!", at)
+}
+
 pub spec fn has_days(days: Bits, expected: [Bool]) -> Bool {
   days.size == expected.size and every at, is_home in expected { days.bit(at) == is_home }
 }
@@ -95,6 +110,11 @@ pub fn parse(text: [u8]) -> Calendar fails Invalid {
     }
   }
 
+  // A spreadsheet's error never passes for a comment, which would hide the days after it.
+  claim if succeeds {
+    every line in lines { not has_error_cell(line) }
+  }
+
   var start: Int? = none, days = Bits(), line_number = 0
   for line in (text.strip_prefix(byte_order_mark) else text).split('\n') {
     invariant 0 <= line_number <= lines.size and _rest.remaining() == lines[line_number..]
@@ -103,6 +123,8 @@ pub fn parse(text: [u8]) -> Calendar fails Invalid {
       words(lines[at]).is_empty()
         or (start is some(first) and starts_on(lines[at], first + words_of_first(lines, at).size))
     }
+
+    invariant every at in 0..line_number { not has_error_cell(lines[at]) }
 
     line_number += 1
     parse_line(line, edit start, edit days) catch problem { fail :at_line(line_number, problem) }
@@ -113,6 +135,7 @@ pub fn parse(text: [u8]) -> Calendar fails Invalid {
 
 fn parse_line(line: [u8], edit start: Int?, edit days: Bits) fails Problem {
   claim if succeeds { is_extended(old days, days, words(line)) }
+  claim if succeeds { not has_error_cell(line) }
   claim old start is none or start == old start
   claim if succeeds and not words(line).is_empty() {
     start is some(first) and starts_on(line, first + old days.size)

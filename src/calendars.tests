@@ -92,6 +92,25 @@ test "each cell of a spreadsheet keeps its column's date, whichever are blank" (
   expect_no_misreading(text, entered)
 }
 
+const errors: List<Text> = [
+  "#N/A", "#REF!", "#VALUE!", "#DIV/0!", "#NAME?", "#NUM!", "#NULL!", "#ERROR!",
+]
+
+test "an error in any cell of a spreadsheet is refused, with its line" {
+  var rows = List.filled_by(3, row => ["{Date.from_day_number(2 * row)}", "home", "away"])
+  row = each(0..3)
+  rows[row][each(0..3)] = errors[each(0..8)]
+  (gap, ending) = each((",", "\r\n"), ("\t", "\n"), (" ", " # swap\n"))
+  text = rows.map(cells => cells.join(gap)).join(ending)
+  expect message(text) == "line {row + 1}: a cell has a spreadsheet's error, such as #N/A or #REF!"
+}
+
+test "a comment may mention an error, or look nearly like one" {
+  error = errors[each(0..8)]
+  comment = each("# was {error}", "#{error}", error.lower_ascii(), copy error[..error.size - 1])
+  expect parse("{comment}\n1970-01-01,home,{comment}") == calendar_of("H")
+}
+
 test "a comment doesn't swallow the lines after a bare CR" {
   expect message("2027-01-01 home # New Year\r2027-01-02 away\r2027-01-03 away\r")
     == "line 1: a line has to end with LF or CR LF, not CR alone"
