@@ -7,6 +7,8 @@
   roster has it at home, has four exact turns, and is outranked only by the school year.
 - Does rule 12 need two whole years? It's taken not to: it covers the days that a shorter calendar
   has in both years, if they include a term.
+- Should newer or translated spreadsheet errors, such as `#SPILL!` and `#NV`, be refused too? Only
+  the eight in README.md are, in capitals. Any other is still a comment, and can hide a day.
 
 ## Rules that must always hold
 1. Every day that I entered, leave included, reads back exactly as I entered it.
@@ -30,6 +32,7 @@
     isn't outranked.
 12. Where the 52 weeks repeat and share a term, school that's missed in only one year, within under
     seven days at home, isn't missed again.
+13. A spreadsheet's error never hides a day that I entered.
 
 ## Other rules
 - A calendar's lines end with LF or CR LF. Lines that are separated by CR alone are refused.

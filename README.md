@@ -50,6 +50,9 @@ with none left out, so a blank cell (two commas or two tabs) before a word is re
     2027-01-04,away
     2027-01-05 away away home   # the 5th, 6th and 7th
 
+A spreadsheet's error isn't a comment. The calendar is refused if any line's first `#` begins
+`#N/A`, `#REF!`, `#VALUE!`, `#DIV/0!`, `#NAME?`, `#NUM!`, `#NULL!` or `#ERROR!`.
+
 ## Plans
 A plan states days that no calendar shows yet. Its pattern is a row of marks, each with an optional
 count: `a` or `.` is away, and `h` or `H` is home. It totals 1 to 366 days, starts on FIRST, and
@@ -191,7 +194,8 @@ about projected days is proved to follow the plans and guesses, but a guess can 
   new calendar brings its own guesses, and keeps that person's changes and all of their plans.
 - **Reading a calendar** (src/calendars.stet). An accepted calendar has a day for each `home` and
   `away`, in order, and no other day. Each line's first `home` or `away` falls on that line's date.
-  Whatever follows a `#` on a line is left out, even if it's a spreadsheet's `#N/A`.
+  Whatever follows a `#` on a line is left out, but no line's first `#` begins one of the eight
+  spreadsheet errors.
 - **Saving** (src/storage.stet). A book that's saved intact opens again with the same people,
   calendars, guesses, planned days and changes. One with a wrong checksum is refused.
 - **Files** (src/main.stet). A file that can't be read as a book is never replaced. A question never

@@ -22,6 +22,7 @@ pub type Problem =
   | bad_date
   | bad_word
   | bad_ending
+  | error_cell
   | missing_day(Date)
   | out_of_order(Date)
   | past_last_date
@@ -35,6 +36,7 @@ pub Invalid is Shown {
       :bad_date => "line {number}: expected a date, such as 2027-01-04"
       :bad_word => "line {number}: expected home or away for each day"
       :bad_ending => "line {number}: a line has to end with LF or CR LF, not CR alone"
+      :error_cell => "line {number}: a cell has a spreadsheet's error, such as #N/A or #REF!"
       :missing_day(date) => "line {number}: {date} has to come next"
       :out_of_order(date) => "line {number}: {date} is repeated or out of order"
       :past_last_date => "line {number}: there's no date after 9999-12-31"
@@ -44,6 +46,10 @@ pub Invalid is Shown {
 
 const separators = ascii_set(" \t,\r")
 const byte_order_mark: [u8] = [0xef, 0xbb, 0xbf]
+
+const spreadsheet_errors: List<Text> = [
+  "#N/A", "#REF!", "#VALUE!", "#DIV/0!", "#NAME?", "#NUM!", "#NULL!", "#ERROR!",
+]
 
 // What a line says, however it's spaced: each "home" and "away" that starts before `end`.
 spec fn words_before(line: [u8], end: Int) -> [Bool] {
@@ -142,7 +148,9 @@ fn parse_line(line: [u8], edit start: Int?, edit days: Bits) fails Problem {
   }
 
   // A comment that ran on past a CR would hide the lines after it.
-  if line[line.find_or_end('#')..].trim_end().has('\r') { fail :bad_ending }
+  comment = line[line.find_or_end('#')..]
+  if comment.trim_end().has('\r') { fail :bad_ending }
+  if spreadsheet_errors.any(error => comment.starts_with(error)) { fail :error_cell }
 
   var at = line.skip(0, separators)
   proof has_no_words(line, 0, at)
