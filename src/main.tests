@@ -165,6 +165,22 @@ test "a long swing carries on in step after three turns" with scenarios {
   })
 }
 
+test "nth says how many guessed days it counted on its way to a recorded one" with scenarios {
+  with_book(() => {
+    _ = printed("add sam -", input: three_long_swings())
+    expect printed("nth 10 --from 2025-01-02") == "2025-05-11: 6 recorded, 4 projected\n"
+    expect printed("nth 4 --from 2025-01-02") == "2025-01-05 (projected)\n"
+    expect printed("nth 6 --from 2025-01-06") == "2025-05-11\n"
+    expect printed("nth 365 --from 2025-01-02") == "2027-04-26 (projected)\n"
+
+    _ = printed("change sam away 2025-01-05")
+    expect printed("nth 1 --from 2025-01-05") == "2025-05-06: 1 recorded, 0 projected\n"
+
+    _ = printed("plan sam h 2020-01-01")
+    expect printed("nth 1832 --from 2020-01-01") == "2025-05-06: 1 recorded, 1,831 projected\n"
+  })
+}
+
 test "a boarder keeps the summer, with or without every second weekend at home" with scenarios {
   fortnight = ".".repeat(12) + "HH"
   term = each(".".repeat(68), worked(fortnight, 68))
