@@ -42,6 +42,23 @@ pub spec fn Family.is_break(self, start: Int, end: Int, span: Span) -> Bool {
 
 pub spec fn Family.date(self, day: Int) -> [u8] { labels.marked(day, @all_recorded(day)) }
 
+// Says how many of the days together are recorded, and how many are projected.
+pub spec fn Family.split(self, start: Int, end: Int) -> [u8] {
+  on_record = tally(start, end, day => @all_home(day) and @all_recorded(day))
+  beyond = tally(start, end, day => @all_home(day) and not @all_recorded(day))
+  ": {on_record.with_commas()} recorded, {beyond.with_commas()} projected"
+}
+
+// How a search from `start` gives its day. It's plain only if every day on the way is recorded.
+pub spec fn Family.found_date(self, start: Int, day: Int) -> [u8] {
+  passed_a_guess = any searched in start..day { not @all_recorded(searched) }
+  if @all_recorded(day) and passed_a_guess {
+    @date(day) + @split(start, day + 1)
+  } else {
+    @date(day)
+  }
+}
+
 pub type Together {
   pub readonly family: ProofOnly<Family>,
   pub readonly timeline: Timeline,
@@ -130,7 +147,7 @@ pub fn Together.nth(self, n: Int) -> Text? {
     any day in span.start..span.end {
       @family.all_home(day)
         and @family.days_together(span.start, day) == n - 1
-        and answer == @family.date(day)
+        and answer == @family.found_date(span.start, day)
     }
   }
 

@@ -53,7 +53,14 @@ test "every answer agrees with the model" (seed: u64, people: People, start: Day
 
   expect together.count() == count
   for n in 1..=shared.size + 1 {
-    expect together.nth(n) == shared.get(n - 1).map(day => model_date(supplied, day))
+    expect together.nth(n) == shared.get(n - 1).map(day => {
+      if model_is_recorded(supplied, start) or not model_is_recorded(supplied, day) {
+        return model_date(supplied, day)
+      }
+
+      known = shared[..n].count(counted => model_is_recorded(supplied, counted))
+      "{model_date(supplied, day)}: {known} recorded, {n - known} projected"
+    })
   }
 
   for days in [1, 2, 3, 7, 30] {

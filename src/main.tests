@@ -585,8 +585,11 @@ fn expect_answers(edit rng: random.Rng, people: [Person], who: Str) {
   not_found =
     refused("there's none from {marked(people, first)} to 9999-12-31 (projected)", exit_code: 1)
   expect run_command("book nth {n} --from {date_of(first)}{who}")
-    == (shared.get(n - 1).map(day => CommandResult { stdout: "{marked(people, day)}\n" })
-      else not_found)
+    == if n <= shared.size {
+      CommandResult { stdout: nth_line(people, first, shared[..n]) }
+    } else {
+      not_found
+    }
 
   days = rng.between(1, 8)
   free = run_command("book free --days {days} --from {date_of(first)}{who}")
@@ -605,6 +608,17 @@ fn expect_answers(edit rng: random.Rng, people: [Person], who: Str) {
   breaks = "breaks {date_of(first)} {date_of(last)}{who}"
   expect printed(breaks) == break_lines(people, listed, 1)
   expect printed("{breaks} --days {days}") == break_lines(people, listed, days)
+}
+
+// Returns the answer to a search from `first` that stops at the last of these days.
+fn nth_line(people: [Person], first: Int, days: [Int]) -> Text {
+  found = days[days.size - 1]
+  if is_recorded(people, first) or not is_recorded(people, found) {
+    return "{marked(people, found)}\n"
+  }
+
+  recorded = days.count(day => is_recorded(people, day))
+  "{date_of(found)}: {recorded} recorded, {days.size - recorded} projected\n"
 }
 
 // Returns a line for each row of these days that has no such day just before or after it.
