@@ -88,9 +88,14 @@ up a wrong start, and its part under them is kept in case a new calendar doesn't
     sam: planned 2027-11-29 to 2028-01-16 (projected), recorded days that differ: 0 of 35
 
 ## Projected days
-Days before or after a calendar are marked `(projected)`, even if they're planned. With no plan
-they're guessed, and plans never influence the guess. Each end is judged by its own 52 weeks, or by
-the whole calendar if that's shorter. A roster fits those weeks if:
+Days before or after a calendar are marked `(projected)`, even if they're planned. If `nth` starts on
+a projected day and finds a recorded one, it splits the days that it counted, as `count` does:
+
+    $ roster family.book nth 10 --from 2025-12-20
+    2026-04-15: 6 recorded, 4 projected
+
+With no plan, projected days are guessed, and plans never influence the guess. Each end is judged by
+its own 52 weeks, or by the whole calendar if that's shorter. A roster fits those weeks if:
 - it has 56 days at most, of both kinds;
 - it's worked there exactly, twice running, starting anywhere in its turn;
 - they keep in step with it, apart from at most four spells of leave (seven or more days at home in
@@ -182,8 +187,10 @@ about projected days is proved to follow the plans and guesses, but a guess can 
   once and in date order. A break is cut only at the ends of the span, and its line has the right
   dates and number of days. With no `--days`, the breaks have just the days that `count` counts.
 - **The marks.** A date in those answers is marked as projected exactly when it's outside the
-  calendar of someone who was asked about. A count is split by the same rule, and a break is marked
-  exactly when it has such a day. A line of `days` rightly says home or away, with the right marks.
+  calendar of someone who was asked about. A count is split by the same rule, and so are the days
+  that `nth` counted, exactly when it passed such a day on its way to a recorded one. A break is
+  marked exactly when it has such a day. A line of `days` rightly says home or away, with the right
+  marks.
 - **Changes.** A one-time change wins, both for one person's day and in a shared answer, and neither
   a plan nor a guess stands in for a recorded day. Changing or undoing a span touches no other day.
 - **Plans** (src/books.stet). After planning a span, each day in it that's neither recorded nor

@@ -100,8 +100,6 @@ pub fn Together.count(self) -> Text {
   spec start = @timeline.span().start
   spec end = @timeline.span().end
   spec all = @family.days_together(start, end)
-  spec on_record = tally(start, end, day => @family.all_home(day) and @family.all_recorded(day))
-  spec beyond = tally(start, end, day => @family.all_home(day) and not @family.all_recorded(day))
   spec opening = all.with_noun("day", "days").bytes
     + " together from "
     + @family.date(start)
@@ -113,31 +111,35 @@ pub fn Together.count(self) -> Text {
     == if every day in start..end { @family.all_recorded(day) } {
       opening
     } else {
-      opening + ": {on_record.with_commas()} recorded, {beyond.with_commas()} projected"
+      opening + @family.split(start, end)
     }
 
   span = @timeline.span()
   total = @timeline.count(span)
   proof counts_days_together(self, end)
+  var answer = "{total.with_noun("day", "days")} together from {@dates()}"
+  prove (span.overlap(@recorded) == span)
+    == (@family.all_recorded(start) and @family.all_recorded(end - 1))
+  if span.overlap(@recorded) != span { answer.add(@split(span)) }
+  answer
+}
+
+fn Together.split(self, span: Span) -> Text {
+  proved require @timeline.span().start <= span.start and span.end <= @timeline.span().end
+  claim result == @family.split(span.start, span.end)
+
   proof counting.divides(
-    start,
-    end,
+    span.start,
+    span.end,
     @recorded.start,
     @recorded.end,
     day => timelines.home_in(@timeline.pieces, day),
     day => @family.all_home(day) and @family.all_recorded(day),
     day => @family.all_home(day) and not @family.all_recorded(day),
   )
-  var answer = "{total.with_noun("day", "days")} together from {@dates()}"
-  prove (span.overlap(@recorded) == span)
-    == (@family.all_recorded(start) and @family.all_recorded(end - 1))
-  if span.overlap(@recorded) != span {
-    known = @timeline.count(@recorded)
-    prove known == on_record and total - known == beyond
-    answer.add(": {known.with_commas()} recorded, {(total - known).with_commas()} projected")
-  }
-
-  answer
+  known = @timeline.count(span.overlap(@recorded))
+  guessed = @timeline.count(span) - known
+  ": {known.with_commas()} recorded, {guessed.with_commas()} projected"
 }
 
 pub fn Together.nth(self, n: Int) -> Text? {
@@ -153,7 +155,13 @@ pub fn Together.nth(self, n: Int) -> Text? {
 
   proof counts_days_together(self, span.end)
   found = try @timeline.nth(n)
-  labels.date(found, @recorded)
+  start = @timeline.span().start
+  var answer = labels.date(found, @recorded)
+  if @recorded.has(found) and not @recorded.has(start) {
+    answer.add(@split(Span { start, end: found + 1 }))
+  }
+
+  answer
 }
 
 pub fn Together.next_run(self, size: Int) -> Text? {
