@@ -13,7 +13,7 @@ miner, a shift worker and a school, which make a book of about 400 bytes.
     $ roster family.book add kids demo/kids.txt
     kids: 728 days from 2026-01-05 to 2028-01-02, in 11 pieces with 3 exceptions
     $ roster family.book count 2027-01-01 2036-12-31
-    281 days together from 2027-01-01 to 2036-12-31 (projected): 29 recorded, 252 projected
+    280 days together from 2027-01-01 to 2036-12-31 (projected): 29 recorded, 251 projected
     $ roster family.book nth 10 --from 2027-01-08
     2027-05-22
     $ roster family.book free --from 2027-01-08
