@@ -53,9 +53,13 @@
   projected, unless it has lasted a year.
 - Unless an exact cycle comes first, the routine is projected. With none, those 52 weeks repeat, or
   the whole calendar if it's shorter.
-- They also repeat for a school: a calendar of two years or more, whose end year shares a term (four
-  like weeks) with the year beside it, and predicts that year better than its routine does. An
-  exception then repeats only if both years had it.
+- They also repeat for a school: a calendar of two years or more, whose end year shares a term with
+  the year beside it, and predicts that year better than its routine does. A day that the two years
+  disagree on then follows its piece's cycle, unless rule 12 makes it a school day.
+- Rule 12 also covers 52 weeks that repeat for want of a routine, and a routine of just 364 days. A
+  day of the week is a school day if any shared term has it away. A row at home is measured in the
+  whole calendar, and stops at its ends. If neither of the two years has a day at home, the rule
+  still holds when just one other year does.
 - A term outside the routine counts only if the two years share 28 days of holiday, and no new
   roster has replaced it. So the routine's cycle has to have four of the term's weeks in a row, or
   else be chance: it lacks four exact turns, and apart from leave it beats that week by six days at

@@ -88,8 +88,8 @@ up a wrong start, and its part under them is kept in case a new calendar doesn't
     sam: planned 2027-11-29 to 2028-01-16 (projected), recorded days that differ: 0 of 35
 
 ## Projected days
-Days before or after a calendar are marked `(projected)`, even if they're planned. If `nth` starts on
-a projected day and finds a recorded one, it splits the days that it counted, as `count` does:
+Days before or after a calendar are marked `(projected)`, even if they're planned. If `nth` starts
+on a projected day and finds a recorded one, it splits the days that it counted, as `count` does:
 
     $ roster family.book nth 10 --from 2025-12-20
     2026-04-15: 6 recorded, 4 projected
@@ -126,16 +126,31 @@ school day. That goes for a public holiday that has moved, too.
 - A cycle of over 56 days that looks like a short roster with leave loses its long break, until the
   calendar has four exact turns of it. Leave that's taken in the same place four turns running may
   be projected as part of a cycle.
+- A long swing with an odd day may be missed, until it has four exact turns. Under two turns of any
+  roster, such as 35 days of `14a7h`, may just be repeated as they stand.
 - School holidays can be taken for leave, and left out, with under two years of calendar or if they
   mostly fall in different weeks in the two years.
-- With more than four spells of leave and six other days, or a change of crew or roster within the
-  52 weeks, no roster may fit. Leave can then still shift the projection, or come round again.
-- A new crew or roster takes about two turns to be noticed, or up to seven if it only adds a day
-  off. 14 away and 7 home, moved by one day, keeps its old step for five turns.
-- A term is four like weeks, so a child who's often off sick may share none, and lose the holidays.
+- With more than six odd days besides four spells of leave, or a change of crew or roster within the
+  52 weeks, no roster may fit. Leave can then still shift the projection, or come round again. Swaps
+  alone can do harm too: eight near the end can replace two years of `14a7h` with a 19-day cycle.
+- A new crew or roster often takes two or three turns to be noticed, but one that's like the old can
+  take far longer. Going from `21a7h` to `14a14h` takes five turns, from `8a6h` to `7a7h` eleven,
+  and from a nine-day fortnight to `5a2h` fourteen. `14a7h`, moved by one day, keeps its old step
+  for five turns.
+- A former roster can come back for a while, nearly a year after a change. With two years of `5a2h`
+  and then 46 to 48 weeks of `4a3h`, the old roster's last weeks are projected each year. The new
+  roster's days off are kept, and aren't taken for days off school.
+- A term is four like weeks with both kinds of day, so four weeks all away aren't a term. A boarder,
+  a child who's home every second weekend or one who's often off sick may share none. They can then
+  lose the holidays, summer included, unless the calendar is exact. Even an exact one loses them if
+  a roster such as `12a2h` fits and isn't outranked.
 - A school year repeats every 52 weeks, so its holidays come about 12 days earlier each decade. A
-  week of holiday that has moved since last year may be dropped, and a long illness may be repeated.
-- A weekday job that shuts down for the same weeks each year can pass for a school, leave and all.
+  week of holiday that has moved since last year may be dropped.
+- Sickness next to a holiday may be repeated, as may any illness that makes seven days at home in a
+  row. So may a single day, if the guess is some other cycle than the 52 weeks.
+- A weekday job can pass for a school, leave and all, if it shuts down for the same weeks each year,
+  or if one week of leave overlaps last year's. So can a new job of just over a year, such as 56
+  weeks of `5a2h` after 48 at home, whose leave then comes round every year.
 - In a year at home, two trips can pass for a roster. Three or four short ones often do, if two are
   within eight weeks.
 
@@ -145,7 +160,7 @@ its own until the calendar is added again.
 ## Commands
 | `roster BOOK …` | What it does |
 |-|-|
-| `add NAME CALENDAR` | Adds a calendar, or replaces it and keeps the plans and one-time changes. `-` is standard input |
+| `add NAME CALENDAR` | Adds a calendar, or replaces all of it and keeps the plans and one-time changes. `-` is standard input |
 | `days NAME [FIRST] [LAST]` | Prints the whole calendar, one day or a span |
 | `cycles [NAME]` | Shows the pieces, exceptions, guesses and plans. `H` is home, and a dot is away |
 | `change NAME home\|away FIRST [LAST]` | Makes a one-time change |
@@ -164,8 +179,9 @@ if `nth` or `free` finds nothing up to 9999-12-31, 2 for an error, and 101 if ou
 ## How it works
 `add` matches windows of the calendar against themselves, 64 days at a time, to propose cycles
 (src/candidates.stet), and picks the cheapest way to cover it with them (src/discovery.stet). It
-finds the roster to project in the days themselves (src/fitting.stet). A plan is kept as a span and
-one turn of its pattern, and is cut when a newer one covers part of it (src/plans.stet).
+finds the roster or exact cycle to project in the days themselves (src/fitting.stet). A plan is kept
+as a span and one turn of its pattern, and is cut when a newer one covers it in part
+(src/plans.stet).
 
 A question ANDs the people's patterns over one common period for each stretch (src/cycles.stet), and
 is answered from running counts (src/timelines.stet) or by skipping whole periods (src/runs.stet).
@@ -216,9 +232,10 @@ nothing is saved. **Checked on every read of a book:** its checksum and its runn
 
 **Only tested**
 - Which cycles are discovered and projected, and so the rule about leave. The tests try schools and
-  rosters with random leave for up to six years, and long cycles for four to seven turns. They also
-  compare guesses with a slow model of the rule, but it's given the pieces that the program found,
-  so it can't notice a cycle that was missed.
+  rosters with random leave for up to six years, long cycles for four to seven turns, exact
+  calendars of two to five turns, and schools with days off. They also compare guesses with a slow
+  model of the rule, but it's given the pieces that the program found, so it can't notice a cycle
+  that's missing from those.
 - The commands from start to finish, including which day is today. Random sessions, and calendars of
   ten thousand years, are compared with a day-by-day model.
 - That a well-formed calendar or pattern is accepted, that a bad pattern is refused, and the

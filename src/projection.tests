@@ -361,6 +361,16 @@ test "the roster with the most days right wins, then the shortest, then the near
   expect_next(flipped(mine, [13]).repeat(3) + mine.repeat(3), mine)
 }
 
+test "a new roster that's like the old takes as many turns to be noticed as README.md says" {
+  (former, turn, turns) = each(
+    (".".repeat(21) + "H".repeat(7), ".".repeat(14) + "H".repeat(14), 5),
+    ("........HHHHHH", ".......HHHHHHH", 11),
+    (weekdays + "....HHH", weekdays, 14),
+  )
+  expect projected(former.repeat(60) + turn.repeat(turns - 1), :later, 400) != worked(turn, 400)
+  expect_next(former.repeat(60) + turn.repeat(turns), turn)
+}
+
 test "a long break is leave after three turns, and part of the cycle after four" {
   long = shifts.repeat(each(6, 10)) + "H".repeat(16)
   expect_next(long.repeat(3), shifts)
