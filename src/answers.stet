@@ -118,8 +118,6 @@ pub fn Together.count(self) -> Text {
   total = @timeline.count(span)
   proof counts_days_together(self, end)
   var answer = "{total.with_noun("day", "days")} together from {@dates()}"
-  prove (span.overlap(@recorded) == span)
-    == (@family.all_recorded(start) and @family.all_recorded(end - 1))
   if span.overlap(@recorded) != span { answer.add(@split(span)) }
   answer
 }

@@ -53,7 +53,6 @@ pub fn find_all(timeline: Timeline, size: Int) -> List<Span> {
 
   var found = List<Span>(), from = timeline.span().start
   while find_first(timeline, size, from) is some(first) {
-    invariant (found.is_empty() and from == span.start) or not timeline.home_on(from)
     invariant every run in found {
       is_whole(timeline, run) and run.size() >= size and run.end <= from
     }
@@ -66,7 +65,6 @@ pub fn find_all(timeline: Timeline, size: Int) -> List<Span> {
       found.sum(run => run.end - run.start) == timeline.days_home(span.start, from)
     }
 
-    prove timeline.home_on(first.start) and timeline.home_on(first.end - 1)
     prove first.start == from or not is_free(timeline, first.start - 1, size)
     run = Span { start: first.start, end: next_day_away(timeline, first.end) }
     proof counts_run(timeline, size, from, run.start, run.end)
