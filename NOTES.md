@@ -1,15 +1,5 @@
 # Notes
 
-## Open questions
-- Are a new roster's own days off "missed school"? Two years of `5a2h` and then 46 to 48 weeks of
-  `4a3h` pass for a school. Rule 12 would make every Friday a day away, but that guess was also to
-  stay as it is. So it stays: a day at home in the end year isn't missed school if the fitting
-  roster has it at home, has four exact turns, and is outranked only by the school year.
-- Does rule 12 need two whole years? It's taken not to: it covers the days that a shorter calendar
-  has in both years, if they include a term.
-- Should newer or translated spreadsheet errors, such as `#SPILL!` and `#NV`, be refused too? Only
-  the eight in README.md are, in capitals. Any other is still a comment, and can hide a day.
-
 ## Rules that must always hold
 1. Every day that I entered, leave included, reads back exactly as I entered it.
 2. A one-time change always wins over the cycle and any plan, and touches no other day and nobody
@@ -31,8 +21,10 @@
 11. A calendar that repeats exactly carries on in step at each end, unless a roster fits there and
     isn't outranked.
 12. Where the 52 weeks repeat and share a term, school that's missed in only one year, within under
-    seven days at home, isn't missed again.
-13. A spreadsheet's error never hides a day that I entered.
+    seven days at home, isn't missed again. That covers a calendar of under two years too, for the
+    days that it has in both. A settled new roster's own days off aren't missed school.
+13. None of the eight spreadsheet errors that README.md lists ever hides a day that I entered. Only
+    those are refused, and only in capitals.
 
 ## Other rules
 - A calendar's lines end with LF or CR LF. Lines that are separated by CR alone are refused.
@@ -59,7 +51,9 @@
 - Rule 12 also covers 52 weeks that repeat for want of a routine, and a routine of just 364 days. A
   day of the week is a school day if any shared term has it away. A row at home is measured in the
   whole calendar, and stops at its ends. If neither of the two years has a day at home, the rule
-  still holds when just one other year does.
+  still holds when just one other year does. A roster is settled if it fits, has four exact turns
+  and is outranked only by the school year. Its own days off are those that both it and the end year
+  have at home.
 - A term outside the routine counts only if the two years share 28 days of holiday, and no new
   roster has replaced it. So the routine's cycle has to have four of the term's weeks in a row, or
   else be chance: it lacks four exact turns, and apart from leave it beats that week by six days at

@@ -51,7 +51,9 @@ with none left out, so a blank cell (two commas or two tabs) before a word is re
     2027-01-05 away away home   # the 5th, 6th and 7th
 
 A spreadsheet's error isn't a comment. The calendar is refused if any line's first `#` begins
-`#N/A`, `#REF!`, `#VALUE!`, `#DIV/0!`, `#NAME?`, `#NUM!`, `#NULL!` or `#ERROR!`.
+`#N/A`, `#REF!`, `#VALUE!`, `#DIV/0!`, `#NAME?`, `#NUM!`, `#NULL!` or `#ERROR!`. **Only those
+eight are refused.** Any other error, such as `#SPILL!` or a translated one, is read as a comment,
+and can hide the days after it.
 
 ## Plans
 A plan states days that no calendar shows yet. Its pattern is a row of marks, each with an optional
@@ -120,7 +122,9 @@ repeating stretch is projected, or else the 52 weeks themselves.
 **A day off school** doesn't come round again, wherever the 52 weeks repeat and share a term with
 the year beside them. Take a day of the week that the term has at school. If only one of the two
 years has it at home, in a row of under seven days at home with weekends included, it's guessed as a
-school day. That goes for a public holiday that has moved, too.
+school day. That goes for a public holiday that has moved, too. The rule also covers a calendar of
+under two years, for the days that it has in both. A settled new roster's own days off aren't missed
+school, so they do come round again.
 
 **The rule's limit.** A calendar can't always tell leave from a long cycle.
 - A cycle of over 56 days that looks like a short roster with leave loses its long break, until the
