@@ -111,6 +111,10 @@ test "a comment may mention an error, or look nearly like one" {
   expect parse("{comment}\n1970-01-01,home,{comment}") == calendar_of("H")
 }
 
+test "any other error is a comment, and hides the days after it" {
+  expect parse("1970-01-01,home,{each("#SPILL!", "#NV")},away") == calendar_of("H")
+}
+
 test "a comment doesn't swallow the lines after a bare CR" {
   expect message("2027-01-01 home # New Year\r2027-01-02 away\r2027-01-03 away\r")
     == "line 1: a line has to end with LF or CR LF, not CR alone"

@@ -59,6 +59,37 @@ test "a change overrides the cycle, outlives a new calendar and can be undone" w
   })
 }
 
+test "a spreadsheet's rows are added, and part of a change is undone" with scenarios {
+  rows = "# Sam\r\n2027-02-01,away,away,away,home,home,,\r\n\r\n"
+    + "2027-02-06\taway\taway\taway\thome\thome # was #N/A\r\n"
+  scenarios.run(main, autostart: false, () => {
+    expect printed("add sam -", input: rows)
+      == "sam: 10 days from 2027-02-01 to 2027-02-10, in 1 piece with 0 exceptions\n"
+    expect printed("change sam home 2027-02-11 2027-02-13") == ""
+    expect printed("undo sam 2027-02-12") == ""
+    expect run_command("book add sam -", input: "2027-02-01,away,away\n2027-02-03,away,,home\n")
+      == refused("line 2: expected home or away for each day")
+    expect printed("days sam 2027-02-10 2027-02-14") == """
+      2027-02-10 home
+      2027-02-11 (projected) home (changed, was away)
+      2027-02-12 (projected) away
+      2027-02-13 (projected) home (changed, was away)
+      2027-02-14 (projected) home
+
+      """
+    expect run_command("book free --days 4 --from 2027-02-01")
+      == refused("there's none from 2027-02-01 to 9999-12-31 (projected)", exit_code: 1)
+  })
+}
+
+test "a new calendar drops the earlier days that it lacks, which are then guessed" with scenarios {
+  with_book(() => {
+    expect printed("days sam 2027-01-30") == "2027-01-30 home\n"
+    _ = printed("add sam -", input: written(mine.repeat(2), "2027-02-15"))
+    expect printed("days sam 2027-01-30") == "2027-01-30 (projected) away\n"
+  })
+}
+
 test "the cycles are listed, with their exceptions and changes" with scenarios {
   with_book(() => {
     _ = printed("change sam home 2027-03-29")
@@ -212,6 +243,16 @@ test "one day off sick doesn't come round again" with scenarios {
       2028-03-11 (projected) home
 
       """
+  })
+}
+
+test "a settled new roster keeps its Fridays off, though it passes for a school" with scenarios {
+  picture = weekdays.repeat(104) + "....HHH".repeat(46)
+  scenarios.run(main, autostart: false, () => {
+    expect printed("add jo -", input: written(picture, "2024-01-01"))
+      == "jo: 1,050 days from 2024-01-01 to 2026-11-15, in 2 pieces with 0 exceptions\n"
+    expect printed("days jo 2026-12-31 2027-01-01")
+      == "2026-12-31 (projected) away\n2027-01-01 (projected) home\n"
   })
 }
 
