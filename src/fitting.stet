@@ -8,17 +8,17 @@ import ./discovery
 import ./pieces { Piece }
 import ./spans { Span }
 
-pub const max_roster_days = 56
+pub const max_short_period = 56
 const min_leave_days = 7
 const max_leave_spells = 4
 const max_odd_days = 6
 
 // Returns the rosters that fit the weeks, each as a piece whose exceptions are the days that it
 // gets wrong. Those of one length are in the order that they were worked.
-pub fn rosters(calendar: Calendar, weeks: Span) -> List<Piece> {
+pub fn short_cycles(calendar: Calendar, weeks: Span) -> List<Piece> {
   // A cycle that can't be shortened to one day has both kinds of day.
   var worked = List<Cycle>()
-  for period in 2..=max_roster_days {
+  for period in 2..=max_short_period {
     worked.append(worked_cycles(calendar, weeks, period, turns: 2))
   }
 
@@ -28,7 +28,7 @@ pub fn rosters(calendar: Calendar, weeks: Span) -> List<Piece> {
 // Returns the cycles that are too long to be rosters, but fit the weeks and have four exact turns.
 pub fn long_cycles(calendar: Calendar, weeks: Span) -> List<Piece> {
   var worked = List<Cycle>()
-  for period in max_roster_days + 1..=max_period {
+  for period in max_short_period + 1..=max_period {
     worked.append(with_four_turns(calendar, weeks, period))
   }
 

@@ -3,7 +3,7 @@ import ./samples { calendar_of, flipped, mine, shifts, with_leave, worked }
 // Whether a roster of this period fits the whole picture.
 fn fits(picture: Str, period: Int) -> Bool {
   calendar = calendar_of(picture, start: -100)
-  rosters(calendar, calendar.span()).any(roster => roster.cycle.period == period)
+  short_cycles(calendar, calendar.span()).any(short => short.cycle.period == period)
 }
 
 test "a roster has 56 days at most, of both kinds" {

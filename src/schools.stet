@@ -1,4 +1,5 @@
-// Tells a school's calendar by its terms, and finds the days of school that were missed.
+// Tells a school's calendar by its terms, and repeats a year without the school that was missed.
+// An end's routine is what it would follow if it weren't a school's.
 import ./bit_rows { Bits }
 import ./calendars { Calendar }
 import ./cycles { Cycle, shortest_pattern }
@@ -81,29 +82,38 @@ fn follows_week(calendar: Calendar, routine: Piece, span: Span, week: Cycle) -> 
   }
 }
 
+// Returns a school's year. `outranked` is the short cycle that fits the end's weeks, if there's one
+// that no longer cycle outranks.
+pub fn school_year(end: End, recorded: Timeline, outranked: Piece?) -> Cycle {
+  // A new roster can pass for a school while the year still has a few weeks of the former one.
+  is_settled =
+    outranked is some(short) and fitting.has_four_turns(end.calendar, end.weeks, short.cycle.period)
+  settled = if is_settled { outranked?.cycle } else { none }
+  repeat_weeks(end, day => is_usually_home(end, recorded, day), settled)
+}
+
 // An exception is only carried on if it came in both years.
-pub fn is_usually_home(end: End, recorded: Timeline, day: Int) -> Bool {
+fn is_usually_home(end: End, recorded: Timeline, day: Int) -> Bool {
   is_home = recorded.is_home(day)
   is_usual = is_home == recorded.is_home(end.beside(day))
   if is_usual { is_home } else { recorded.piece_at(day).cycle.is_home(day) }
 }
 
-// Returns the days of the end's weeks that a shared term has at school, and that just one year has
-// at home, in too short a row to be a holiday.
-pub fn missed_school(end: End) -> List<Int> {
+// Returns a cycle of the end's weeks as `is_home` has them, but without any missed school.
+pub fn repeat_weeks(end: End, is_home: fn(Int) -> Bool, settled: Cycle? = none) -> Cycle {
   terms = shared_terms(end)
-  compared = end.in_both_years()
-  var missed = List<Int>()
-  for day in compared.start..compared.end {
-    is_school_day = terms.any(start => not end.calendar.is_home(start + (day - start).floor_mod(7)))
-    if is_school_day
-        and years_at_home(end, day) is [day_off]
-        and not fitting.is_leave(end.calendar, day_off) {
-      missed.push(day)
-    }
-  }
+  repeat(end.weeks, day => is_home(day) and not is_missed_school(end, terms, settled, day))
+}
 
-  missed
+// Whether a shared term has this day of the week at school, and just one year has the day at home,
+// in too short a row to be a holiday. The days off of a settled short cycle aren't missed.
+fn is_missed_school(end: End, terms: [Int], settled: Cycle?, day: Int) -> Bool {
+  is_own_day_off = settled is some(cycle) and cycle.is_home(day) and end.calendar.is_home(day)
+  not is_own_day_off
+    and end.in_both_years().has(day)
+    and terms.any(start => not end.calendar.is_home(start + (day - start).floor_mod(7)))
+    and years_at_home(end, day) is [day_off]
+    and not fitting.is_leave(end.calendar, day_off)
 }
 
 // Returns this day in each of the nearest two years that has it at home. If neither does, it looks
@@ -118,6 +128,6 @@ fn years_at_home(end: End, day: Int) -> List<Int> {
   every_year.filter(other => whole.has(other) and end.calendar.is_home(other))
 }
 
-pub fn repeat(span: Span, is_home: fn(Int) -> Bool) -> Cycle {
+fn repeat(span: Span, is_home: fn(Int) -> Bool) -> Cycle {
   Cycle(span.start, shortest_pattern(Bits.filled_by(span.size(), at => is_home(span.start + at))))
 }
