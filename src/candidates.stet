@@ -8,7 +8,7 @@ import ./spans { Span }
 
 pub const max_period = 366
 
-// The small windows see short stretches, and the large ones see long cycles through their noise.
+// The small windows see short pieces, and the large ones see long cycles through their noise.
 const window_sizes = [32, 64, 128, 256, 512, 1024, 2048]
 
 // Roughly how many bits it takes to describe an exception, where a day of a pattern takes one.

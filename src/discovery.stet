@@ -19,7 +19,9 @@ pub fn compress(calendar: Calendar) -> Timeline {
   var chosen = List<Piece>(), end = calendar.span().end
   while end > calendar.start {
     choice = choices[end - 1 - calendar.start]
-    chosen.push(fit(calendar, Span { start: choice.start, end }, proposed[choice.candidate].cycle))
+    chosen.push(
+      piece_following(calendar, Span { start: choice.start, end }, proposed[choice.candidate].cycle)
+    )
     end = choice.start
   }
 
@@ -103,7 +105,7 @@ fn advance(edit tracks: [Track], day: i32, cheapest: Int) -> Int {
 }
 
 // Returns a piece that has an exception for each day that the cycle gets wrong.
-pub fn fit(calendar: Calendar, span: Span, cycle: Cycle) -> Piece {
+pub fn piece_following(calendar: Calendar, span: Span, cycle: Cycle) -> Piece {
   var piece = Piece(span, Cycle(span.start, cycle.pattern_from(span.start)))
   for start in span.start..span.end by 64 {
     var misses = low_bits(cycle.word_at(start) ^ calendar.word_at(start), min(span.end - start, 64))

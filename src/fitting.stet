@@ -13,8 +13,8 @@ const min_leave_days = 7
 const max_leave_spells = 4
 const max_odd_days = 6
 
-// Returns the rosters that fit the weeks, each as a piece whose exceptions are the days that it
-// gets wrong. Those of one length are in the order that they were worked.
+// Returns the short cycles that fit the weeks, each as a piece whose exceptions are the days that
+// it gets wrong. Those of one length are in the order that they were worked.
 pub fn short_cycles(calendar: Calendar, weeks: Span) -> List<Piece> {
   // A cycle that can't be shortened to one day has both kinds of day.
   var worked = List<Cycle>()
@@ -25,7 +25,7 @@ pub fn short_cycles(calendar: Calendar, weeks: Span) -> List<Piece> {
   in_step(calendar, weeks, worked)
 }
 
-// Returns the cycles that are too long to be rosters, but fit the weeks and have four exact turns.
+// Returns the longer cycles that fit the weeks and have four exact turns.
 pub fn long_cycles(calendar: Calendar, weeks: Span) -> List<Piece> {
   var worked = List<Cycle>()
   for period in max_short_period + 1..=max_period {
@@ -50,15 +50,15 @@ pub fn exact_cycle(calendar: Calendar) -> Cycle? {
 // Returns a piece for each cycle that the weeks keep in step with, apart from leave and odd days.
 fn in_step(calendar: Calendar, weeks: Span, worked: [Cycle]) -> List<Piece> {
   spells = leave_spells(calendar, weeks)
-  fitted = worked.map(cycle => discovery.fit(calendar, weeks, cycle))
-  fitted.filter(piece => odd_days(piece, spells) <= max_odd_days)
+  pieces = worked.map(cycle => discovery.piece_following(calendar, weeks, cycle))
+  pieces.filter(piece => odd_days(piece, spells) <= max_odd_days)
 }
 
 // Whether a cycle explains the weeks as well as its rival does, apart from leave and odd days.
 pub fn is_as_good(calendar: Calendar, weeks: Span, cycle: Cycle, rival: Cycle) -> Bool {
   spells = leave_spells(calendar, weeks)
-  odd_days(discovery.fit(calendar, weeks, cycle), spells)
-    <= odd_days(discovery.fit(calendar, weeks, rival), spells) + max_odd_days
+  odd_days(discovery.piece_following(calendar, weeks, cycle), spells)
+    <= odd_days(discovery.piece_following(calendar, weeks, rival), spells) + max_odd_days
 }
 
 // Whether a cycle of this period is worked exactly four times running, and reaches into the weeks.
@@ -75,7 +75,7 @@ fn around(calendar: Calendar, weeks: Span, reach: Int) -> Span {
   calendar.span().overlap(Span { start: weeks.start - reach, end: weeks.end + reach })
 }
 
-// Returns the cycle of each stretch of the span that repeats exactly, for that many turns or more.
+// Returns the cycle of each part of the span that repeats exactly, for that many turns or more.
 // Several turns of a shorter cycle don't count as a cycle of this period.
 fn worked_cycles(calendar: Calendar, span: Span, period: Int, turns: Int) -> List<Cycle> {
   var found = List<Cycle>(), repeated_days = 0
@@ -111,8 +111,8 @@ fn leave_spells(calendar: Calendar, weeks: Span) -> List<Span> {
   spells
 }
 
-// Counts the days that a roster gets wrong, outside the spells of leave that explain the most.
-fn odd_days(roster: Piece, spells: [Span]) -> Int {
-  explained = spells.map(spell => roster.exception_days(spell).size).sorted()
-  roster.exceptions.size - explained.last_items(max_leave_spells).sum()
+// Counts the days that a cycle gets wrong, outside the spells of leave that explain the most.
+fn odd_days(piece: Piece, spells: [Span]) -> Int {
+  explained = spells.map(spell => piece.exception_days(spell).size).sorted()
+  piece.exceptions.size - explained.last_items(max_leave_spells).sum()
 }

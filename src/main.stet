@@ -116,7 +116,7 @@ fn run(path: Path, command: Command) {
       roster = book.roster(name)
       print_days(
         roster,
-        if first is some(date) { span_of(date, last) } else { roster.recorded.span() },
+        if first is some(date) { span_or_one_day(date, last) } else { roster.recorded.span() },
       )
     }
     :cycles(only) => {
@@ -125,13 +125,14 @@ fn run(path: Path, command: Command) {
         for line in listing.describe(name, book.roster(name)) { Console.print(line) }
       }
     }
-    :change(name, to) => change_days(path, name, span_of(to.first, to.last), to.place is :home)
-    :undo(name, first, last) => change_days(path, name, span_of(first, last), none)
-    :plan(name, to) => plan(path, name, to.pattern, span_from(to.first, to.last))
-    :unplan(name, first, last) => unplan(path, name, span_from(first, last))
+    :change(name, to) =>
+      change_days(path, name, span_or_one_day(to.first, to.last), to.place is :home)
+    :undo(name, first, last) => change_days(path, name, span_or_one_day(first, last), none)
+    :plan(name, to) => plan(path, name, to.pattern, span_or_for_good(to.first, to.last))
+    :unplan(name, first, last) => unplan(path, name, span_or_for_good(first, last))
     :remove(name) => update(path, (edit book) => book.remove(name))
     :count(first, last, options) => {
-      Console.print(combine(path, options.who, span_of(first, last)).count())
+      Console.print(combine(path, options.who, span_or_one_day(first, last)).count())
     }
     :nth(n, options) => {
       together = combine(path, options.who, onward(options.from))
@@ -142,7 +143,7 @@ fn run(path: Path, command: Command) {
       Console.print(together.next_run(options.days) else fail NotFound { dates: together.dates() })
     }
     :breaks(first, last, options) => {
-      together = combine(path, options.who, span_of(first, last))
+      together = combine(path, options.who, span_or_one_day(first, last))
       for days in together.breaks(options.days) { Console.print(together.break_line(days)) }
     }
   }
@@ -207,7 +208,7 @@ fn print_days(roster: Roster, span: Span) {
 }
 
 // With no last date, the span is one day.
-fn span_of(first: Date, last: Date?) -> Span {
+fn span_or_one_day(first: Date, last: Date?) -> Span {
   claim if succeeds {
     result.start == first.day_number() and result.end == (last else first).day_number() + 1
   }
@@ -218,13 +219,13 @@ fn span_of(first: Date, last: Date?) -> Span {
 }
 
 // With no last date, the span runs through 9999-12-31.
-fn span_from(first: Date, last: Date?) -> Span {
+fn span_or_for_good(first: Date, last: Date?) -> Span {
   claim if succeeds {
     result.start == first.day_number()
       and result.end == if last is some(date) { date.day_number() + 1 } else { all_dates.end }
   }
 
-  span_of(first, last else Date.from_day_number(all_dates.end - 1))
+  span_or_one_day(first, last else Date.from_day_number(all_dates.end - 1))
 }
 
 // Returns every day from this one on, or from today.

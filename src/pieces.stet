@@ -1,4 +1,4 @@
-// A stretch of days that follows one cycle, apart from its exceptions.
+// A span of days that follows one cycle, apart from its exceptions.
 import ./counting { tally }
 import ./cycles { Cycle }
 import ./spans { Span, all_dates }

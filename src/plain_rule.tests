@@ -3,14 +3,14 @@
 // backwards.
 
 // Part of a calendar, and the cycle that it follows, as a turn that begins on its first day.
-pub data Stretch { start: Int, end: Int, turn: Text }
+pub data PlainPiece { start: Int, end: Int, turn: Text }
 
-fn Stretch.day(self, at: Int) -> u8 { @turn[(at - @start).floor_mod(@turn.size)] }
+fn PlainPiece.day(self, at: Int) -> u8 { @turn[(at - @start).floor_mod(@turn.size)] }
 
 pub type Reason =
-  | roster
-  | roster_over_cycle  // A longer cycle of 56 days or fewer has four turns, but isn't the routine.
-  | short_cycle        // It is the routine, and outranks the roster.
+  | short_cycle
+  | short_over_longer   // A longer cycle of up to 56 days has four turns, but isn't the routine.
+  | longer_short_cycle  // It is the routine, and outranks the one that fits.
   | long_cycle
   | long_cycle_fits
   | school
@@ -19,11 +19,11 @@ pub type Reason =
 
 // Returns the `size` days after the calendar, and the part of the rule that decided them. The rule
 // speaks of the pieces that store the calendar, so it has to be given those.
-pub fn next_days(picture: Str, stored: [Stretch], size: Int) -> (Text, Reason) {
+pub fn next_days(picture: Str, stored: [PlainPiece], size: Int) -> (Text, Reason) {
   first = max(picture.size - 364, 0)
   (routine, reason) = routine_of(picture, stored)
   after = List.filled_by(size, at => picture.size + at)
-  if not keeps_roster(picture, stored) and exact_turn(picture) is some(turn) {
+  if not keeps_short_cycle(picture, stored) and exact_turn(picture) is some(turn) {
     return (after.map(at => turn[at % turn.size]).utf8_lossy(), :exact)
   }
 
@@ -39,28 +39,28 @@ pub fn next_days(picture: Str, stored: [Stretch], size: Int) -> (Text, Reason) {
 
   // A day on which the two years differ is taken from its piece's cycle.
   var year = List<u8>()
-  for stretch in stored {
-    for at in max(stretch.start, first)..stretch.end {
-      year.push(if picture[at] == picture[at - 364] { picture[at] } else { stretch.day(at) })
+  for piece in stored {
+    for at in max(piece.start, first)..piece.end {
+      year.push(if picture[at] == picture[at - 364] { picture[at] } else { piece.day(at) })
     }
   }
 
   is_settled =
-    reason is :roster | :roster_over_cycle and has_four_turns(picture, followed.turn.size)
+    reason is :short_cycle | :short_over_longer and has_four_turns(picture, followed.turn.size)
   (worked_again(picture, year, size, if is_settled { followed } else { none }), :school)
 }
 
 // Returns `size` days that repeat a guess at the picture's last weeks, without the school that was
 // briefly missed in just one of the last two years, or in just one of them all. A day off that the
-// roster gave isn't missed.
-fn worked_again(picture: Str, weeks: [u8], size: Int, roster: Stretch? = none) -> Text {
+// settled cycle gave isn't missed.
+fn worked_again(picture: Str, weeks: [u8], size: Int, settled: PlainPiece? = none) -> Text {
   first = picture.size - weeks.size
   var guess = copy weeks
   brief = picture.split('.').map(row => (if row.size < 7 { "b" } else { "H" }).repeat(row.size))
   rows = brief.join(".")
   for term in shared_terms(picture) {
     for at in max(first, 364)..picture.size {
-      if picture[at] == 'H' and roster?.day(at) == 'H' { continue }
+      if picture[at] == 'H' and settled?.day(at) == 'H' { continue }
       years = List.filled_by(at / 364 + 1, back => rows[at - 364 * back]).utf8_lossy()
       is_missed = years[..2].trim_chars(".") == "b" or years.trim_chars(".") == "b"
       if term.day(at) == '.' and is_missed { guess[at - first] = '.' }
@@ -71,24 +71,24 @@ fn worked_again(picture: Str, weeks: [u8], size: Int, roster: Stretch? = none) -
 }
 
 // Returns each four like weeks of the last 52 that the year before has too.
-fn shared_terms(picture: Str) -> List<Stretch> {
-  var terms = List<Stretch>()
+fn shared_terms(picture: Str) -> List<PlainPiece> {
+  var terms = List<PlainPiece>()
   for start in max(picture.size - 364, 364)..=picture.size - 28 {
     week = picture[start..start + 7]
     is_shared = picture[start..start + 28] == week.repeat(4)
       and picture[start - 364..start - 336] == week.repeat(4)
     if is_shared and week.has('H') and week.has('.') {
-      terms.push(Stretch { start, end: start + 28, turn: week })
+      terms.push(PlainPiece { start, end: start + 28, turn: week })
     }
   }
 
   terms
 }
 
-// Whether a roster fits, and neither a longer cycle nor a school year outranks it.
-pub fn keeps_roster(picture: Str, stored: [Stretch]) -> Bool {
-  (some(roster), :roster | :roster_over_cycle) = routine_of(picture, stored) else return false
-  not is_school(picture, roster)
+// Whether a short cycle fits, and neither a longer cycle nor a school year outranks it.
+pub fn keeps_short_cycle(picture: Str, stored: [PlainPiece]) -> Bool {
+  (some(short), :short_cycle | :short_over_longer) = routine_of(picture, stored) else return false
+  not is_school(picture, short)
 }
 
 // Returns the shortest turn that, repeated twice or more, gives the whole picture.
@@ -102,33 +102,33 @@ fn exact_turn(picture: Str) -> Str? {
   none
 }
 
-fn routine_of(picture: Str, stored: [Stretch]) -> (Stretch?, Reason) {
+fn routine_of(picture: Str, stored: [PlainPiece]) -> (PlainPiece?, Reason) {
   first = max(picture.size - 364, 0)
-  var nearest: Stretch? = none
-  for stretch in stored {
-    days = stretch.end - stretch.start
-    is_mixed = stretch.turn.has('H') and stretch.turn.has('.')
-    is_lasting = days >= 2 * stretch.turn.size and (days >= 28 or days == picture.size)
-    if stretch.end > first and is_mixed and is_lasting { nearest = stretch }
+  var nearest: PlainPiece? = none
+  for piece in stored {
+    days = piece.end - piece.start
+    is_mixed = piece.turn.has('H') and piece.turn.has('.')
+    is_lasting = days >= 2 * piece.turn.size and (days >= 28 or days == picture.size)
+    if piece.end > first and is_mixed and is_lasting { nearest = piece }
   }
 
   if best_long_cycle(picture) is some(long) { return (long, :long_cycle_fits) }
 
-  turn = best_roster(picture) else return (nearest, :none_fits)
+  turn = best_short_cycle(picture) else return (nearest, :none_fits)
   if any period in 57..=366 { has_four_turns(picture, period) } { return (nearest, :long_cycle) }
 
-  var reason = Reason.roster
+  var reason = Reason.short_cycle
   for period in turn.size + 1..=56 {
     if not has_four_turns(picture, period) { continue }
-    if nearest?.turn.size == period { return (nearest, :short_cycle) }
-    reason = :roster_over_cycle
+    if nearest?.turn.size == period { return (nearest, :longer_short_cycle) }
+    reason = :short_over_longer
   }
 
   from_first = turn.repeat(365).last_bytes(picture.size - first)[..turn.size]
-  (Stretch { start: first, end: picture.size, turn: from_first }, reason)
+  (PlainPiece { start: first, end: picture.size, turn: from_first }, reason)
 }
 
-fn is_school(picture: Str, routine: Stretch) -> Bool {
+fn is_school(picture: Str, routine: PlainPiece) -> Bool {
   if picture.size < 728 { return false }
 
   year_before = List.filled_by(364, at => picture.size - 728 + at)
@@ -138,7 +138,7 @@ fn is_school(picture: Str, routine: Stretch) -> Bool {
     and shared_terms(picture).any(term => carries_on(picture, routine, term))
 }
 
-fn carries_on(picture: Str, routine: Stretch, term: Stretch) -> Bool {
+fn carries_on(picture: Str, routine: PlainPiece, term: PlainPiece) -> Bool {
   if routine.start <= term.start and term.end <= routine.end { return true }
 
   holidays = List
@@ -165,8 +165,8 @@ fn carries_on(picture: Str, routine: Stretch, term: Stretch) -> Bool {
       and odd_days(picture, first, by_term) - odd_days(picture, first, by_routine) <= 6)
 }
 
-// Returns the turn that would follow the calendar, of the roster that fits best.
-pub fn best_roster(picture: Str) -> Text? {
+// Returns the turn that would follow the calendar, of the short cycle that fits best.
+pub fn best_short_cycle(picture: Str) -> Text? {
   weeks = picture.last_bytes(364)
   var turns = List<Text>()
   for period in 1..=56 {
@@ -190,19 +190,19 @@ pub fn best_roster(picture: Str) -> Text? {
 }
 
 // Returns the last 52 weeks, with the cycle of over 56 days that has four turns and fits them best.
-fn best_long_cycle(picture: Str) -> Stretch? {
+fn best_long_cycle(picture: Str) -> PlainPiece? {
   first = max(picture.size - 364, 0)
   weeks = picture[first..]
-  var best: Stretch? = none, most_right = 0
+  var best: PlainPiece? = none, most_right = 0
   for period in reverse 57..367 {
     for end in max(4 * period, first + 1)..=picture.size {
       if not ends_four_turns(picture, end, period) { continue }
 
-      last = Stretch { start: end - period, end, turn: picture[end - period..end] }
+      last = PlainPiece { start: end - period, end, turn: picture[end - period..end] }
       days = List.filled_by(366, at => last.day(first + at))
       right = matches(weeks, days)
       if right > most_right and odd_days(picture, first, days[..weeks.size]) <= 6 {
-        best = Stretch { start: first, end: picture.size, turn: days[..period].utf8_lossy() }
+        best = PlainPiece { start: first, end: picture.size, turn: days[..period].utf8_lossy() }
         most_right = right
       }
     }
@@ -211,7 +211,7 @@ fn best_long_cycle(picture: Str) -> Stretch? {
   best
 }
 
-// Returns none if the weeks don't keep in step with the roster.
+// Returns none if the weeks don't keep in step with the turn.
 fn days_right(picture: Str, turn: Str) -> Int? {
   weeks = picture.last_bytes(364)
   endless = turn.repeat(weeks.size / turn.size + 1)

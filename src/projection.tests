@@ -1,6 +1,6 @@
 import random
 import ./discovery
-import ./plain_rule { Reason, Stretch }
+import ./plain_rule { Reason, PlainPiece }
 import ./samples {
   bits_of, calendar_of, flipped, mine, random_size, school, shifts, weekdays, with_leave, worked,
 }
@@ -178,7 +178,7 @@ fn expect_next(picture: Str, pattern: Str) {
 
 test "each end follows the roster that fits it best, if there's no longer cycle" (seed: u64) {
   picture = disturbed_roster(seed)
-  turn = plain_rule.best_roster(picture) else return
+  turn = plain_rule.best_short_cycle(picture) else return
   if any period in turn.size + 1..=366 { plain_rule.has_four_turns(picture, period) } { return }
 
   expect_next(picture, turn)
@@ -269,8 +269,8 @@ fn near_a_limit(seed: u64) -> Text {
 }
 
 // Returns the pieces of a calendar, as they look when facing one of its ends.
-fn stretches(picture: Str, direction: Direction) -> List<Stretch> {
-  var found = List<Stretch>()
+fn plain_pieces(picture: Str, direction: Direction) -> List<PlainPiece> {
+  var found = List<PlainPiece>()
   for piece in discovery.compress(calendar_of(picture)).pieces {
     (start, end) = (piece.span.start, piece.span.end)
     (first, step) = if direction is :later { (start, 1) } else { (end - 1, -1) }
@@ -280,9 +280,9 @@ fn stretches(picture: Str, direction: Direction) -> List<Stretch> {
     }
 
     if direction is :later {
-      found.push(Stretch { start, end, turn })
+      found.push(PlainPiece { start, end, turn })
     } else {
-      found.insert(0, Stretch { start: picture.size - end, end: picture.size - start, turn })
+      found.insert(0, PlainPiece { start: picture.size - end, end: picture.size - start, turn })
     }
   }
 
@@ -291,11 +291,11 @@ fn stretches(picture: Str, direction: Direction) -> List<Stretch> {
 
 // Compares the calendar's later end with the model, and then the earlier end of its mirror image.
 fn expect_whole_rule(picture: Str) -> Reason {
-  (later, reason) = plain_rule.next_days(picture, stretches(picture, :later), 800)
+  (later, reason) = plain_rule.next_days(picture, plain_pieces(picture, :later), 800)
   expect projected(picture, :later, 800) == later
 
   mirrored = backwards(picture)
-  (earlier, _) = plain_rule.next_days(picture, stretches(mirrored, :earlier), 800)
+  (earlier, _) = plain_rule.next_days(picture, plain_pieces(mirrored, :earlier), 800)
   expect backwards(projected(mirrored, :earlier, 800)) == earlier
   reason
 }
@@ -331,11 +331,11 @@ test "an exact calendar carries on in step at each end, unless it keeps a roster
   cycle = drawn_cycle(edit rng)
   turn = worked(cycle, cycle.size, start: rng.below(cycle.size))
   picture = worked(turn, 2 * turn.size + [0, rng.below(3 * turn.size)][rng.below(2)])
-  if not plain_rule.keeps_roster(picture, stretches(picture, :later)) {
+  if not plain_rule.keeps_short_cycle(picture, plain_pieces(picture, :later)) {
     expect projected(picture, :later, 800) == worked(turn, 800, start: picture.size)
   }
 
-  if not plain_rule.keeps_roster(backwards(picture), stretches(picture, :earlier)) {
+  if not plain_rule.keeps_short_cycle(backwards(picture), plain_pieces(picture, :earlier)) {
     expect projected(picture, :earlier, 800) == worked(turn, 800, start: -800)
   }
 }
@@ -505,7 +505,7 @@ test "where the 52 weeks repeat, school that's briefly missed in one year isn't 
 
     // Any of its years may be the cycle that it's stored by.
     stored_year = Cycle(0, bits_of(picture[364 * rng.below(picture.size / 364)..][..364]))
-    one_piece = Timeline([discovery.fit(calendar, calendar.span(), stored_year)])
+    one_piece = Timeline([discovery.piece_following(calendar, calendar.span(), stored_year)])
     guess = project(calendar, [discovery.compress(calendar), one_piece][rng.below(2)], direction)
     if guess.period != 364 { continue }
 
