@@ -17,6 +17,10 @@ pub spec fn Bits.bit(self, at: Int) -> Bool {
   at < @size and bit_of(@words, at)
 }
 
+pub spec fn Bits.matches(self, expected: [Bool]) -> Bool {
+  @size == expected.size and every at, is_set in expected { @bit(at) == is_set }
+}
+
 spec fn bit_of(words: [u64], at: Int) -> Bool {
   0 <= at < 64 * words.size and has_bit(words[at / 64], at % 64)
 }

@@ -101,15 +101,11 @@ spec fn has_error_cell(line: [u8]) -> Bool {
     or appears_at(line, "#ERROR!", at)
 }
 
-pub spec fn has_days(days: Bits, expected: [Bool]) -> Bool {
-  days.size == expected.size and every at, is_home in expected { days.bit(at) == is_home }
-}
-
 pub fn parse(text: [u8]) -> Calendar fails Invalid {
   spec lines = (text.strip_prefix(byte_order_mark) else text).parts('\n')
 
   // There's a day for each word and no other, and a line's first word falls on the line's date.
-  claim if succeeds { has_days(result.days, words_of_first(lines, lines.size)) }
+  claim if succeeds { result.days.matches(words_of_first(lines, lines.size)) }
   claim if succeeds {
     every at, line in lines {
       words(line).is_empty() or starts_on(line, result.start + words_of_first(lines, at).size)
@@ -124,7 +120,7 @@ pub fn parse(text: [u8]) -> Calendar fails Invalid {
   var start: Int? = none, days = Bits(), line_number = 0
   for line in (text.strip_prefix(byte_order_mark) else text).split('\n') {
     invariant 0 <= line_number <= lines.size and _rest.remaining() == lines[line_number..]
-    invariant has_days(days, words_of_first(lines, line_number))
+    invariant days.matches(words_of_first(lines, line_number))
     invariant every at in 0..line_number {
       words(lines[at]).is_empty()
         or (start is some(first) and starts_on(lines[at], first + words_of_first(lines, at).size))

@@ -45,7 +45,7 @@ fn windows(whole: Span) -> List<Span> {
       found.push(Span { start, end: start + size })
     }
 
-    // The two ends get a closer look, since their cycles are the ones that are projected.
+    // The two ends get a closer look, since a guess may fall back on the nearest piece.
     for quarters in 4..8 {
       end_size = min(size * quarters / 4, whole.size())
       found.push(Span { start: whole.start, end: whole.start + end_size })

@@ -1,5 +1,6 @@
-// Tells a roster from the leave that interrupts it. This reads the days themselves, since the
-// pieces that store them most cheaply often have leave as part of a long cycle.
+// Finds the cycles that a calendar follows, whether exactly or apart from leave and odd days. This
+// reads the days themselves, since the pieces that store them most cheaply often have leave as part
+// of a long cycle.
 import ./bit_rows { Bits }
 import ./calendars { Calendar }
 import ./candidates { max_period }

@@ -1,7 +1,6 @@
 // Reads the pattern of a plan, such as 14a7h or .....HH. It's a row of marks, each with an optional
 // count before it: a or a dot is away, and h or H is home.
 import ./bit_rows { Bits }
-import ./calendars
 
 const max_days = 366
 
@@ -44,11 +43,11 @@ pub spec fn days_before(text: [u8], end: Int) -> [Bool] {
 
 pub fn parse(text: [u8]) -> Pattern fails Invalid {
   // Each mark gives as many days as its count says, in order, and there's no other day.
-  claim if succeeds { calendars.has_days(result, days_before(text, text.size)) }
+  claim if succeeds { result.matches(days_before(text, text.size)) }
 
   var days = Bits(), count: Int? = none
   for at, byte in text {
-    invariant count == count_before(text, at) and calendars.has_days(days, days_before(text, at))
+    invariant count == count_before(text, at) and days.matches(days_before(text, at))
 
     if byte.is_digit() {
       number = 10 * (count else 0) + Int(byte - '0')

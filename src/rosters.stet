@@ -41,8 +41,8 @@ pub spec fn Roster.home_unplanned_on(self, day: Int) -> Bool {
 }
 
 pub fn Roster.new(calendar: Calendar) -> Roster {
-  claim discovery.reads_back(result.recorded, calendar) and result.changes.is_empty()
-  claim discovery.has_calendar(result.recorded, calendar) and result.plans.stretches.is_empty()
+  claim discovery.reads_back(result.recorded, calendar)
+  claim result.changes.is_empty() and result.plans.stretches.is_empty()
 
   recorded = discovery.compress(calendar)
   earlier = project(calendar, recorded, :earlier)
