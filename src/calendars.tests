@@ -1,5 +1,5 @@
 import random
-import ./samples { calendar_of, day_of }
+import ./samples { calendar_of, day_of, picture_of, written }
 
 fn message(text: Str) -> Text {
   _ = parse(text) catch e { return "{e}" }
@@ -13,13 +13,9 @@ test "every form of line" {
 }
 
 test "a calendar is read as it was written" (first: Bool, rest: List<Bool>, start: i16) {
-  var text = "", picture = ""
-  for at, is_home in [first] + rest {
-    text.add("{Date.from_day_number(start + at)} {if is_home { "home" } else { "away" }}\n")
-    picture.add(if is_home { "H" } else { "." })
-  }
-
-  expect parse(text) == calendar_of(picture, start)
+  days = [first] + rest
+  picture = picture_of(days.size, at => days[at])
+  expect parse(written(picture, "{Date.from_day_number(start)}")) == calendar_of(picture, start)
 }
 
 // The claims on `parse` say what an accepted calendar holds, but not that a good one is accepted.

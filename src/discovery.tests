@@ -1,5 +1,7 @@
 import random
-import ./samples { calendar_of, flipped, mine, random_calendar, school, shifts, weekdays }
+import ./samples {
+  calendar_of, flipped, mine, picture_of, random_calendar, school, shifts, weekdays,
+}
 
 type Days = Int where 1 <= it <= 900
 type Period = Int where 20 <= it <= 366
@@ -12,12 +14,8 @@ fn outline(picture: Str) -> List<(Int, Int, List<Int>)> {
 }
 
 fn noise(seed: u64, size: Size) -> Text {
-  var rng = random.new(seed), picture = ""
-  for _ in 0..size {
-    picture.add(if rng.below(2) == 0 { "H" } else { "." })
-  }
-
-  picture
+  var rng = random.new(seed)
+  picture_of(size, _ => rng.below(2) == 0)
 }
 
 test "any calendar reads back" (seed: u64, start: i16, size: Days) {

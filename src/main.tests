@@ -5,7 +5,9 @@ import server/scenarios {
   CommandResult, check_all_or_nothing, check_concurrent, read_file, read_file_bytes, run_command,
   write_file,
 }
-import ./samples { day_of, flipped, mine, school, shifts, weekdays, with_leave, worked, written }
+import ./samples {
+  day_of, flipped, mine, picture_of, school, shifts, weekdays, with_leave, worked, written,
+}
 
 // Sam's calendar ends on 2027-03-28, and Jo's on 2027-03-21.
 fn sam() -> Text { written(flipped(mine.repeat(4), [26]), "2027-01-04") }
@@ -523,8 +525,7 @@ fn Person.line(self, day: Int) -> Text {
 }
 
 fn Person.calendar(self) -> Text {
-  days = List.filled_by(@end - @start, at => if @is_usually_home(@start + at) { "H" } else { "." })
-  written(days.join(""), date_of(@start))
+  written(picture_of(@end - @start, at => @is_usually_home(@start + at)), date_of(@start))
 }
 
 fn date_of(day: Int) -> Text { "{Date.from_day_number(day_of("2027-01-04") + day)}" }

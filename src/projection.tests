@@ -2,7 +2,8 @@ import random
 import ./discovery
 import ./plain_rule { Reason, PlainPiece }
 import ./samples {
-  bits_of, calendar_of, flipped, mine, random_size, school, shifts, weekdays, with_leave, worked,
+  bits_of, calendar_of, flipped, mine, picture_of, random_size, school, shifts, two_two_three,
+  weekdays, with_leave, worked,
 }
 
 const school_year = [(8, 2), (13, 3), (7, 2), (11, 6)]
@@ -12,7 +13,7 @@ fn projected(picture: Str, direction: Direction, size: Int) -> Text {
   calendar = calendar_of(picture)
   cycle = project(calendar, discovery.compress(calendar), direction)
   start = if direction is :earlier { -size } else { picture.size }
-  List.filled_by(size, at => if cycle.is_home(start + at) { "H" } else { "." }).join("")
+  picture_of(size, at => cycle.is_home(start + at))
 }
 
 test "a roster carries on in step, in both directions, without its exceptions" {
@@ -21,7 +22,7 @@ test "a roster carries on in step, in both directions, without its exceptions" {
 }
 
 test "a roster carries on from wherever its calendar stops" {
-  pattern = each(mine, shifts, weekdays, "..HH...HH..HHH", ".".repeat(28) + "H".repeat(28))
+  pattern = each(mine, shifts, weekdays, two_two_three, ".".repeat(28) + "H".repeat(28))
   endless = pattern.repeat(30)
   for start in 0..pattern.size by 3 {
     for size in 2 * pattern.size..4 * pattern.size by 5 {
@@ -108,7 +109,7 @@ test "a year at the mine stays in step, whichever two turns are leave" {
 // Three spells are too few to be a longer cycle, and none of these rosters is a school's.
 test "past leave neither shifts a roster nor comes round again" (seed: u64) {
   var rng = random.new(seed)
-  for pattern in [mine, shifts, "..HH...HH..HHH", "........HHHHHH", "......HHH"] {
+  for pattern in [mine, shifts, two_two_three, "........HHHHHH", "......HHH"] {
     for size in [364, rng.between(365, 900)] {
       spells = List.filled_by(rng.between(1, 3), _ => (rng.below(size - 7), rng.between(7, 28)))
       expect_in_step(with_leave(worked(pattern, size), spells), pattern)
@@ -119,7 +120,7 @@ test "past leave neither shifts a roster nor comes round again" (seed: u64) {
 // The gaps are short and long by turns, so the leave can't be part of a cycle of up to 366 days.
 test "nor does leave over two to six years" (seed: u64) {
   var rng = random.new(seed)
-  pattern = [mine, shifts, "..HH...HH..HHH", "........HHHHHH", "......HHH"][rng.below(5)]
+  pattern = [mine, shifts, two_two_three, "........HHHHHH", "......HHH"][rng.below(5)]
   size = rng.between(728, 6 * 364)
   var spells = List<(Int, Int)>(), start = rng.below(200)
   while start + 28 <= size {
@@ -274,11 +275,7 @@ fn plain_pieces(picture: Str, direction: Direction) -> List<PlainPiece> {
   for piece in discovery.compress(calendar_of(picture)).pieces {
     (start, end) = (piece.span.start, piece.span.end)
     (first, step) = if direction is :later { (start, 1) } else { (end - 1, -1) }
-    var turn = ""
-    for at in 0..piece.cycle.period {
-      turn.push(if piece.cycle.is_home(first + step * at) { 'H' } else { '.' })
-    }
-
+    turn = picture_of(piece.cycle.period, at => piece.cycle.is_home(first + step * at))
     if direction is :later {
       found.push(PlainPiece { start, end, turn })
     } else {
@@ -316,7 +313,7 @@ fn drawn_cycle(edit rng: random.Rng) -> Text {
   period = [rng.between(2, 366), rng.between(350, 366), 364, 366][rng.below(4)]
   match rng.below(4) {
     0 => with_leave(".".repeat(period), [(0, rng.between(1, period - 1))])
-    1 => List.filled_by(period, _ => ["H", "."][rng.below(2)]).join("")
+    1 => picture_of(period, _ => rng.below(2) == 0)
     else => {
       in_term = [".", "............HH", weekdays][rng.below(3)]
       term = worked(in_term, 7 * rng.between(6, 12)) + "H".repeat(7 * rng.between(1, 3))
@@ -413,7 +410,7 @@ test "four weeks all away aren't a term, even with the same leave each year" {
 }
 
 test "where no roster fits, two turns are enough for a routine" {
-  turn = List.filled_by(200, at => if at * at % 211 < 100 { "H" } else { "." }).join("")
+  turn = picture_of(200, at => at * at % 211 < 100)
   expect_next(turn.repeat(2), turn)
   expect_next(".".repeat(30) + turn.repeat(2), turn)  // This calendar isn't exact.
 }

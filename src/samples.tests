@@ -10,6 +10,15 @@ import ./timelines { Timeline }
 
 pub fn day_of(date: Str) -> Int { (Date.parse(date) else panic("not a date")).day_number() }
 
+pub fn picture_of(size: Size, is_home: fn(Int) -> Bool) -> Text {
+  var picture = ""
+  for at in 0..size {
+    picture.push(if is_home(at) { 'H' } else { '.' })
+  }
+
+  picture
+}
+
 pub fn bits_of(picture: Str) -> Bits { Bits.filled_by(picture.size, at => picture[at] == 'H') }
 
 pub fn calendar_of(picture: Str, start: Int = 0) -> Calendar {
@@ -45,6 +54,7 @@ pub fn random_size(edit rng: random.Rng, most: Int) -> Int {
 pub const mine = "..............HHHHHHH"
 pub const shifts = "....HHHH"
 pub const weekdays = ".....HH"
+pub const two_two_three = "..HH...HH..HHH"  // These shifts have every second weekend off.
 
 // Returns school terms and the holidays after them, from the number of weeks in each.
 pub fn school(weeks: [(Int, Int)]) -> Text {
@@ -53,12 +63,7 @@ pub fn school(weeks: [(Int, Int)]) -> Text {
 
 // Returns the picture with these days changed to their opposites.
 pub fn flipped(picture: Str, days: [Int]) -> Text {
-  var changed = ""
-  for at, day in picture.bytes {
-    changed.add(if (day == 'H') != days.has(at) { "H" } else { "." })
-  }
-
-  changed
+  picture_of(picture.size, at => (picture[at] == 'H') != days.has(at))
 }
 
 // Returns `size` days of a pattern that has a turn starting on day 0.
@@ -68,13 +73,9 @@ pub fn worked(pattern: Str, size: Size, start: Int = 0) -> Text {
 
 // Returns the picture with spells at home, from the first day and the size of each.
 pub fn with_leave(picture: Str, spells: [(Int, Int)]) -> Text {
-  var changed = ""
-  for at, day in picture.bytes {
-    is_leave = spells.any(((start, size)) => start <= at < start + size)
-    changed.add(if day == 'H' or is_leave { "H" } else { "." })
-  }
-
-  changed
+  picture_of(picture.size, at => {
+    picture[at] == 'H' or spells.any(((start, size)) => start <= at < start + size)
+  })
 }
 
 pub fn random_calendar(seed: u64, start: Int, size: Size) -> Calendar {
