@@ -1,20 +1,18 @@
 import random
 import ./discovery
-import ./plain_rule { Reason, PlainPiece }
+import ./drawn_calendars {
+  disturbed_roster, drawn_cycle, drawn_turn, drawn_week, near_a_limit, years_with_absences,
+}
+import ./guess_checks {
+  backwards, expect_in_step, expect_next, expect_whole_rule, plain_pieces, projected,
+}
+import ./plain_rule { Reason }
 import ./samples {
   bits_of, calendar_of, flipped, mine, picture_of, random_size, school, shifts, two_two_three,
   weekdays, with_leave, worked,
 }
 
 const school_year = [(8, 2), (13, 3), (7, 2), (11, 6)]
-
-// Returns a picture of the days just before or just after a calendar.
-fn projected(picture: Str, direction: Direction, size: Int) -> Text {
-  calendar = calendar_of(picture)
-  cycle = project(calendar, discovery.compress(calendar), direction)
-  start = if direction is :earlier { -size } else { picture.size }
-  picture_of(size, at => cycle.is_home(start + at))
-}
 
 test "a roster carries on in step, in both directions, without its exceptions" {
   picture = flipped(mine.repeat(60), [1, 1258])
@@ -92,12 +90,6 @@ test "a year at home is taken as retirement" {
   expect projected(mine.repeat(40) + "H".repeat(370), :later, 400) == "H".repeat(400)
 }
 
-// Expects the pattern, with a turn starting on day 0, for over a year beyond each end.
-fn expect_in_step(picture: Str, pattern: Str) {
-  expect projected(picture, :later, 400) == worked(pattern, 400, start: picture.size)
-  expect projected(picture, :earlier, 400) == worked(pattern, 400, start: -400)
-}
-
 test "a year at the mine stays in step, whichever two turns are leave" {
   for second in 0..17 {
     for first in 0..second {
@@ -156,145 +148,12 @@ test "a school keeps its holidays, wherever its calendar of two years or more st
   expect_in_step(worked(turn, rng.between(728, 6 * 364)), turn)
 }
 
-// Returns a calendar whose roster, leave and odd days may each be a little beyond the rule's limit.
-fn disturbed_roster(seed: u64) -> Text {
-  var rng = random.new(seed), days = "", period = 1 + random_size(edit rng, 59)
-  while days.size < period {
-    days.add(".".repeat(random_size(edit rng, 9)) + "H".repeat(random_size(edit rng, 9)))
-  }
-
-  size = 1 + rng.below([60, 364, 727][rng.below(3)])  // Two years could be a school's.
-  spells = List.filled_by(rng.below(6), _ => (rng.below(size), 4 + random_size(edit rng, 60)))
-  odd_days = List.filled_by(rng.below(8), _ => rng.below(size))
-  flipped(with_leave(worked(days[..period - 1] + "H", size, rng.below(period)), spells), odd_days)
-}
-
-fn backwards(picture: Str) -> Text { picture.bytes.reversed().utf8_lossy() }
-
-// Expects the pattern to start where the calendar ends, and the same with both of them backwards.
-fn expect_next(picture: Str, pattern: Str) {
-  expect projected(picture, :later, 400) == worked(pattern, 400)
-  expect backwards(projected(backwards(picture), :earlier, 400)) == worked(pattern, 400)
-}
-
 test "each end follows the roster that fits it best, if there's no longer cycle" (seed: u64) {
   picture = disturbed_roster(seed)
   turn = plain_rule.best_short_cycle(picture) else return
   if any period in turn.size + 1..=366 { plain_rule.has_four_turns(picture, period) } { return }
 
   expect_next(picture, turn)
-}
-
-// Returns a turn with both kinds of day.
-fn drawn_turn(edit rng: random.Rng) -> Text {
-  if rng.below(3) == 0 { return weekdays }
-  ".".repeat(rng.between(1, 14)) + "H".repeat(rng.between(1, 7))
-}
-
-fn drawn_margin(edit rng: random.Rng) -> Int {
-  [0, rng.below(60), rng.below(364), rng.between(330, 400)][rng.below(4)]
-}
-
-// Returns three to five turns of a longer cycle, which is the roster with one spell at home. The
-// roster may come before it and after it, for long enough to push it out of the last 52 weeks.
-fn around_longer_cycle(edit rng: random.Rng) -> Text {
-  turn = drawn_turn(edit rng)
-  longest = [28, 56, 56, 64, 130, 380][rng.below(6)]
-  period = turn.size * max(longest / turn.size - rng.below(2), 2)
-  cycle = with_leave(worked(turn, period), [(rng.below(period), rng.between(1, period / 4 + 2))])
-  (before, after) = (drawn_margin(edit rng), drawn_margin(edit rng))
-  worked(turn, before, start: -before)
-    + worked(cycle, period * rng.between(3, 5) + rng.between(-1, 1))
-    + worked(turn, after)
-}
-
-// Returns four turns of a long cycle, and then either most of a year of its plain roster, or more
-// of the cycle with leave and odd days near the limit.
-fn after_long_cycle(edit rng: random.Rng) -> Text {
-  turn = drawn_turn(edit rng)
-  cycle = worked(turn, rng.between(50, 200)) + "H".repeat(rng.between(1, 21))
-  if rng.below(3) == 0 { return cycle.repeat(4) + worked(turn, rng.between(345, 366)) }
-
-  size = rng.between(1, 370)
-  spells = List.filled_by(rng.below(6), _ => (rng.below(size), rng.between(7, 14)))
-  odd_days = List.filled_by(rng.below(9), _ => rng.below(size))
-  cycle.repeat(4) + flipped(with_leave(worked(cycle, size), spells), odd_days)
-}
-
-// Returns a roster that gains a day at home in each few turns, like a nine-day fortnight.
-fn around_extra_day(edit rng: random.Rng) -> Text {
-  turn = drawn_turn(edit rng)
-  cycle = flipped(turn.repeat(rng.between(2, 3)), [0])
-  turn.repeat(rng.between(20, 60))
-    + cycle.repeat(rng.between(4, 7))
-    + worked(turn, [0, rng.below(60)][rng.below(2)])
-}
-
-// Returns about two or three years, whose spells at home may be in the same weeks each year.
-fn around_school(edit rng: random.Rng) -> Text {
-  turn = if rng.below(4) == 0 { drawn_turn(edit rng) } else { copy weekdays }
-  size = [727, 728, rng.between(729, 1100)][rng.below(3)]
-  drift = [0, 1, 2, 6][rng.below(4)]
-  var spells = List<(Int, Int)>()
-  for _ in 0..rng.between(1, 6) {
-    (week, weeks) = (rng.below(52), rng.between(1, 5))
-    for year in 0..4 {
-      spells.push((364 * year + 7 * (week + rng.below(drift + 1)), 7 * weeks))
-    }
-  }
-
-  flipped(
-    with_leave(worked(turn, size), spells),
-    List.filled_by(rng.below(8), _ => rng.below(size)),
-  )
-}
-
-// Returns a calendar that changes roster, near the end or near the edge of its last 52 weeks.
-fn around_new_roster(edit rng: random.Rng) -> Text {
-  (former, turn) = (drawn_turn(edit rng), drawn_turn(edit rng))
-  size = [rng.below(100), rng.between(330, 400)][rng.below(2)]
-  spells = List.filled_by(rng.below(4), _ => (rng.below(size + 1), rng.between(7, 28)))
-  worked(former, rng.between(1, 600)) + with_leave(worked(turn, size), spells)
-}
-
-fn near_a_limit(seed: u64) -> Text {
-  var rng = random.new(seed)
-  match rng.below(8) {
-    0 => disturbed_roster(seed)
-    1 => around_new_roster(edit rng)
-    2 | 3 => around_school(edit rng)
-    4 => around_extra_day(edit rng)
-    5 => after_long_cycle(edit rng)
-    else => around_longer_cycle(edit rng)
-  }
-}
-
-// Returns the pieces of a calendar, as they look when facing one of its ends.
-fn plain_pieces(picture: Str, direction: Direction) -> List<PlainPiece> {
-  var found = List<PlainPiece>()
-  for piece in discovery.compress(calendar_of(picture)).pieces {
-    (start, end) = (piece.span.start, piece.span.end)
-    (first, step) = if direction is :later { (start, 1) } else { (end - 1, -1) }
-    turn = picture_of(piece.cycle.period, at => piece.cycle.is_home(first + step * at))
-    if direction is :later {
-      found.push(PlainPiece { start, end, turn })
-    } else {
-      found.insert(0, PlainPiece { start: picture.size - end, end: picture.size - start, turn })
-    }
-  }
-
-  found
-}
-
-// Compares the calendar's later end with the model, and then the earlier end of its mirror image.
-fn expect_whole_rule(picture: Str) -> Reason {
-  (later, reason) = plain_rule.next_days(picture, plain_pieces(picture, :later), 800)
-  expect projected(picture, :later, 800) == later
-
-  mirrored = backwards(picture)
-  (earlier, _) = plain_rule.next_days(picture, plain_pieces(mirrored, :earlier), 800)
-  expect backwards(projected(mirrored, :earlier, 800)) == earlier
-  reason
 }
 
 test "each end follows the whole rule, with longer cycles and school years" (seed: u64) {
@@ -306,20 +165,6 @@ test "the drawn calendars reach each part of the rule, five times or more" {
   set_time_limit(120s)
   reasons = List.filled_by(400, seed => expect_whole_rule(near_a_limit(u64(seed))))
   expect Reason.all.filter(reason => reasons.count(found => found == reason) < 5) == []
-}
-
-// Returns one turn of a swing, of days with no pattern, or of terms and holidays in about a year.
-fn drawn_cycle(edit rng: random.Rng) -> Text {
-  period = [rng.between(2, 366), rng.between(350, 366), 364, 366][rng.below(4)]
-  match rng.below(4) {
-    0 => with_leave(".".repeat(period), [(0, rng.between(1, period - 1))])
-    1 => picture_of(period, _ => rng.below(2) == 0)
-    else => {
-      in_term = [".", "............HH", weekdays][rng.below(3)]
-      term = worked(in_term, 7 * rng.between(6, 12)) + "H".repeat(7 * rng.between(1, 3))
-      with_leave(worked(term, period), [(0, rng.between(1, period / 6 + 1))])
-    }
-  }
 }
 
 test "an exact calendar carries on in step at each end, unless it keeps a roster" (seed: u64) {
@@ -458,28 +303,6 @@ fn expect_summer_is_kept(seed: u64) {
 test "days off in some terms never cost a school its summer" (seed: u64) {
   set_time_limit(120s)
   expect_summer_is_kept(seed)
-}
-
-// Returns years at a school with this week. Its holidays may move or stay, and its days off may be
-// new each year or come again. The first nine weeks of each year have neither.
-fn years_with_absences(edit rng: random.Rng, week: Str, count: Int) -> Text {
-  (drift, most_new) = (rng.between(1, 3), [1, 3, 12][rng.below(3)])
-  var years = "", days_off = List<(Int, Int)>()
-  for _ in 0..count {
-    holidays = [63, 154, 238].map(start => (start + 7 * rng.below(drift), 14))
-    days_off.retain(_ => rng.below(3) > 0)
-    for _ in 0..rng.between(1, most_new) {
-      days_off.push((rng.between(63, 321), [1, rng.between(1, 7)][rng.below(2)]))
-    }
-
-    years.add(with_leave(week.repeat(52), holidays + days_off + [(322, 42)]))
-  }
-
-  years
-}
-
-fn drawn_week(edit rng: random.Rng) -> Str {
-  [weekdays, weekdays, "......H", "..H..HH"][rng.below(4)]
 }
 
 // Counts the days in the row at home that has this day.
