@@ -1,12 +1,12 @@
 import ./samples { calendar_of, flipped, mine, shifts, with_leave, worked }
 
-// Whether a roster of this period fits the whole picture.
+// Whether a short cycle of this period fits the whole picture.
 fn fits(picture: Str, period: Int) -> Bool {
   calendar = calendar_of(picture, start: -100)
   short_cycles(calendar, calendar.span()).any(short => short.cycle.period == period)
 }
 
-test "a roster has 56 days at most, of both kinds" {
+test "a short cycle has 56 days at most, of both kinds" {
   expect fits(".H.H", 2)
   expect fits(worked(".".repeat(28) + "H".repeat(28), 364), 56)
   expect not fits(worked(".".repeat(29) + "H".repeat(28), 364), 57)
