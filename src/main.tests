@@ -1,37 +1,8 @@
 // These tests run the real main on a simulated machine.
 import codec
-import random
-import server/scenarios {
-  CommandResult, check_all_or_nothing, check_concurrent, read_file, read_file_bytes, run_command,
-  write_file,
-}
-import ./samples {
-  day_of, flipped, mine, picture_of, school, shifts, weekdays, with_leave, worked, written,
-}
-
-// Sam's calendar ends on 2027-03-28, and Jo's on 2027-03-21.
-fn sam() -> Text { written(flipped(mine.repeat(4), [26]), "2027-01-04") }
-fn jo() -> Text { written(shifts.repeat(10), "2027-01-01") }
-
-// Runs a test's commands on a machine that has both calendars, and a book with Sam's in it.
-fn with_book(scene: fn()) {
-  scenarios.run(main, autostart: false, files: [("sam.txt", sam()), ("jo.txt", jo())], () => {
-    expect printed("add sam sam.txt")
-      == "sam: 84 days from 2027-01-04 to 2027-03-28, in 1 piece with 1 exception\n"
-    scene()
-  })
-}
-
-// Returns the output of a command on the book, which has to succeed.
-fn printed(command: Str, input: Str = "") -> Text {
-  outcome = run_command("book {command}", input: input)
-  expect outcome.exit_code == 0 and outcome.stderr == ""
-  outcome.stdout
-}
-
-fn refused(message: Str, exit_code: u8 = 2) -> CommandResult {
-  CommandResult { exit_code, stderr: "roster: {message}\n" }
-}
+import server/scenarios { read_file, read_file_bytes, run_command, write_file }
+import ./samples { flipped, mine, school, shifts, weekdays, with_leave, worked, written }
+import ./scenes { jo, printed, refused, sam, with_book, without_book }
 
 test "every day reads back as it was entered" with scenarios {
   with_book(() => {
@@ -64,7 +35,7 @@ test "a change overrides the cycle, outlives a new calendar and can be undone" w
 test "a spreadsheet's rows are added, and part of a change is undone" with scenarios {
   rows = "# Sam\r\n2027-02-01,away,away,away,home,home,,\r\n\r\n"
     + "2027-02-06\taway\taway\taway\thome\thome # was #N/A\r\n"
-  scenarios.run(main, autostart: false, () => {
+  without_book(() => {
     expect printed("add sam -", input: rows)
       == "sam: 10 days from 2027-02-01 to 2027-02-10, in 1 piece with 0 exceptions\n"
     expect printed("change sam home 2027-02-11 2027-02-13") == ""
@@ -150,7 +121,7 @@ fn added(name: Str, picture: Str) -> Text {
 fn year_at_the_mine() -> Text { with_leave(worked(mine, 364), [(84, 14), (273, 14)]) }
 
 test "leave doesn't shift the days after a calendar" with scenarios {
-  scenarios.run(main, autostart: false, () => {
+  without_book(() => {
     expect added("mine", year_at_the_mine())
       == "mine: 364 days from 2026-01-05 to 2027-01-03, in 1 piece with 0 exceptions\n"
     expect printed("free --from 2027-01-04") == "2027-01-11 (projected) to 2027-01-17 (projected)\n"
@@ -218,7 +189,7 @@ test "a boarder keeps the summer, with or without every second weekend at home" 
   fortnight = ".".repeat(12) + "HH"
   term = each(".".repeat(68), worked(fortnight, 68))
   year = (term + "H".repeat(16)).repeat(3) + term + "H".repeat(44)
-  scenarios.run(main, autostart: false, () => {
+  without_book(() => {
     expect printed("add kim -", input: written(year.repeat(3), "2025-02-03"))
       == "kim: 1,092 days from 2025-02-03 to 2028-01-30, in 1 piece with 0 exceptions\n"
     expect printed("count 2028-12-16 2029-01-28")
@@ -250,7 +221,7 @@ test "one day off sick doesn't come round again" with scenarios {
 
 test "a settled new roster keeps its Fridays off, though it passes for a school" with scenarios {
   picture = weekdays.repeat(104) + "....HHH".repeat(46)
-  scenarios.run(main, autostart: false, () => {
+  without_book(() => {
     expect printed("add jo -", input: written(picture, "2024-01-01"))
       == "jo: 1,050 days from 2024-01-01 to 2026-11-15, in 2 pieces with 0 exceptions\n"
     expect printed("days jo 2026-12-31 2027-01-01")
@@ -314,7 +285,7 @@ test "the questions follow a plan on both sides, until it's unplanned" with scen
 }
 
 test "a change of crew, with leave, an unplanned day and a change" with scenarios {
-  scenarios.run(main, autostart: false, () => {
+  without_book(() => {
     expect printed("add sam -", input: written(mine.repeat(2), "2027-01-04"))
       == "sam: 42 days from 2027-01-04 to 2027-02-14, in 1 piece with 0 exceptions\n"
     expect printed("plan sam 6h8a 2027-02-08")
@@ -420,7 +391,7 @@ test "a plan that can't be made saves nothing" with scenarios {
 }
 
 test "breaks are listed whole, cut at the span's ends and kept by their size" with scenarios {
-  scenarios.run(main, autostart: false, () => {
+  without_book(() => {
     expect printed("add sam -", input: written("HHH..HHHHH.HHHHHHHHHH", "2027-02-20"))
       == "sam: 21 days from 2027-02-20 to 2027-03-12, in 1 piece with 0 exceptions\n"
     expect printed("add jo -", input: written(".HHHHH.HHHHHHHHHHHHH.", "2027-02-20"))
@@ -487,233 +458,6 @@ test "breaks that can't be listed print no lines, and the book is left alone" wi
   })
 }
 
-// A model of someone whose roster is plain to see, so that their projected days are known too.
-data Person {
-  turn: Text,
-  start: Int,
-  end: Int,
-  swapped: Int,
-  changes: Map<Int, Bool> = Map(),
-  statements: List<Statement> = [],  // Every plan and unplan, oldest first.
-}
-
-data Statement { first: Int, last: Int?, picture: Text? }
-
-fn Person.is_usually_home(self, day: Int) -> Bool {
-  (@turn[day.floor_mod(@turn.size)] == 'H') != (day == @swapped)
-}
-
-fn Person.planned(self, day: Int) -> Bool? {
-  if @start <= day < @end { return none }
-  newest = try @statements.last_where(it => it.first <= day <= (it.last else day))
-  picture = try newest.picture
-  picture[(day - newest.first) % picture.size] == 'H'
-}
-
-fn Person.is_home(self, day: Int) -> Bool {
-  @changes.get(day) else @planned(day) else @is_usually_home(day)
-}
-
-fn Person.line(self, day: Int) -> Text {
-  usual = if @planned(day) else @is_usually_home(day) { "home" } else { "away" }
-  marked([self], day) + match @changes.get(day) {
-    some(true) => " home (changed, was {usual})\n"
-    some(false) => " away (changed, was {usual})\n"
-    none if @planned(day) is not none => " {usual} (planned)\n"
-    none => " {usual}\n"
-  }
-}
-
-fn Person.calendar(self) -> Text {
-  written(picture_of(@end - @start, at => @is_usually_home(@start + at)), date_of(@start))
-}
-
-fn date_of(day: Int) -> Text { "{Date.from_day_number(day_of("2027-01-04") + day)}" }
-
-fn is_recorded(people: [Person], day: Int) -> Bool { people.all(one => one.start <= day < one.end) }
-
-fn marked(people: [Person], day: Int) -> Text {
-  date_of(day) + if is_recorded(people, day) { "" } else { " (projected)" }
-}
-
-// Runs one command that changes the book, and does the same to the model.
-fn take_random_step(edit rng: random.Rng, edit people: Map<Text, Person>) {
-  name = ["ann", "bo", "cy"][rng.below(3)]
-  action = if people.has(name) { rng.below(6) } else { 0 }
-  first = rng.between(-20, 130)
-  last = first + rng.below(20)
-  if action == 0 {
-    turn = [mine, shifts, "...HH"][rng.below(3)]
-    start = rng.below(30)
-    var person = Person {
-      turn,
-      start,
-      end: start + rng.between(90, 110),
-      swapped: start + rng.below(20),
-    }
-
-    if people.get(name) is some(was) {
-      person.changes = was.changes
-      person.statements = was.statements
-    }
-
-    _ = printed("add {name} -", input: person.calendar())
-    people[name] = person
-  } else if action == 1 and people.size > 1 {
-    expect printed("remove {name}") == ""
-    _ = people.swap_remove(name)
-  } else if action == 2 {
-    expect printed("undo {name} {date_of(first)} {date_of(last)}") == ""
-    people[name].changes.retain((day, _) => day < first or day > last)
-  } else {
-    place = if action == 3 { "away" } else { "home" }
-    expect printed("change {name} {place} {date_of(first)} {date_of(last)}") == ""
-    for day in first..=last { people[name].changes[day] = action != 3 }
-  }
-}
-
-// Runs `plan` or `unplan`, and does the same to the model.
-fn take_planning_step(edit rng: random.Rng, edit people: Map<Text, Person>) {
-  name = people.keys()[rng.below(people.size)]
-  edit person = people[name]
-  first = rng.between(-40, 130)
-  last: Int? = if rng.below(4) == 0 { none } else { first + rng.below(20) }
-  dates = date_of(first) + (last.map(day => " {date_of(day)}") else "")
-  if rng.below(3) == 0 {
-    expect printed("unplan {name} {dates}") == ""
-    person.statements.push(Statement { first, last, picture: none })
-    return
-  }
-
-  (pattern, picture) =
-    [("14a7h", mine), ("5.HH", weekdays), ("haha", "H."), ("h", "H"), ("3a", ".")][rng.below(5)]
-  end = last.map(day => marked([person], day)) else "9999-12-31 (projected)"
-  var summary = "{name}: planned {marked([person], first)} to {end}"
-  recorded = List
-    .filled_by(person.end - person.start, at => person.start + at)
-    .filter(day => first <= day <= (last else day))
-  differing = recorded.count(
-    day => person.is_usually_home(day) != (picture[(day - first) % picture.size] == 'H')
-  )
-  if not recorded.is_empty() {
-    summary.add(", recorded days that differ: {differing} of {recorded.size}")
-  }
-
-  expect printed("plan {name} {pattern} {dates}") == "{summary}\n"
-  person.statements.push(Statement { first, last, picture })
-}
-
-// Asks each kind of question about these people, who are chosen by the options in `who`.
-fn expect_answers(edit rng: random.Rng, people: [Person], who: Str) {
-  first = rng.between(-30, 140)
-  last = first + rng.below(100)
-
-  // After day 150 the rosters and plans only repeat, and they're back in step every 840 days. So if
-  // they share any day after that, these days have the 30th.
-  shared = List
-    .filled_by(200 + 30 * 840, at => first + at)
-    .filter(day => people.all(one => one.is_home(day)))
-
-  total = shared.count(day => day <= last)
-  recorded = shared.count(day => day <= last and is_recorded(people, day))
-  var count = "{total.with_noun("day", "days")} together from {marked(people, first)} to {marked(people, last)}"
-  if not is_recorded(people, first) or not is_recorded(people, last) {
-    count.add(": {recorded} recorded, {total - recorded} projected")
-  }
-
-  expect printed("count {date_of(first)} {date_of(last)}{who}") == "{count}\n"
-
-  n = rng.between(1, 30)
-  not_found =
-    refused("there's none from {marked(people, first)} to 9999-12-31 (projected)", exit_code: 1)
-  expect run_command("book nth {n} --from {date_of(first)}{who}")
-    == if n <= shared.size {
-      CommandResult { stdout: nth_line(people, first, shared[..n]) }
-    } else {
-      not_found
-    }
-
-  days = rng.between(1, 8)
-  free = run_command("book free --days {days} --from {date_of(first)}{who}")
-  var expected = not_found
-  for at, day in reverse shared {
-    if shared.get(at + days - 1) == day + days - 1 {
-      expected = CommandResult {
-        stdout: "{marked(people, day)} to {marked(people, day + days - 1)}\n",
-      }
-    }
-  }
-
-  expect free == expected
-
-  listed = shared.filter(day => day <= last)
-  breaks = "breaks {date_of(first)} {date_of(last)}{who}"
-  expect printed(breaks) == break_lines(people, listed, 1)
-  expect printed("{breaks} --days {days}") == break_lines(people, listed, days)
-}
-
-// Returns the answer to a search from `first` that stops at the last of these days.
-fn nth_line(people: [Person], first: Int, days: [Int]) -> Text {
-  found = days[days.size - 1]
-  if is_recorded(people, first) or not is_recorded(people, found) {
-    return "{marked(people, found)}\n"
-  }
-
-  recorded = days.count(day => is_recorded(people, day))
-  "{date_of(found)}: {recorded} recorded, {days.size - recorded} projected\n"
-}
-
-// Returns a line for each row of these days that has no such day just before or after it.
-fn break_lines(people: [Person], days: [Int], fewest: Int) -> Text {
-  var lines = "", row = List<Int>()
-  for day in days {
-    row.push(day)
-    if days.has(day + 1) { continue }
-    mark = if row.all(one => is_recorded(people, one)) { "" } else { ",projected" }
-    if row.size >= fewest {
-      lines.add("{date_of(row[0])},{date_of(day)},{row.size}{mark}\n")
-    }
-
-    row.clear()
-  }
-
-  lines
-}
-
-test "after any commands, each answer is the one that the calendars give day by day" (seed: u64)
-    with scenarios {
-  set_time_limit(120s)
-  scenarios.run(main, autostart: false, () => {
-    var rng = random.new(seed), people = Map<Text, Person>()
-    for _ in 0..10 { take_random_step(edit rng, edit people) }
-
-    expect_answers(edit rng, people.values(), "")
-    named = people.keys().last_items(rng.between(1, 2))
-    expect_answers(
-      edit rng,
-      named.map(name => people[name]),
-      named.map(name => " --who {name}").join(""),
-    )
-  })
-}
-
-test "after any plans too, each day and each answer is the model's" (seed: u64) with scenarios {
-  set_time_limit(120s)
-  scenarios.run(main, autostart: false, () => {
-    var rng = random.new(seed), people = Map<Text, Person>()
-    for _ in 0..7 {
-      take_random_step(edit rng, edit people)
-      take_planning_step(edit rng, edit people)
-    }
-
-    expect_answers(edit rng, people.values(), "")
-    for name, person in people {
-      expect printed("days {name} {date_of(-45)} {date_of(174)}")
-        == List.filled_by(220, at => person.line(at - 45)).join("")
-    }
-  })
-}
-
 test "a search starts today, unless it's given a date" with scenarios {
   with_book(() => {
     today = time.date(Clock.now())
@@ -771,42 +515,3 @@ test "other mistakes" with scenarios {
 }
 
 expect is_name("Zoë and Max") and not is_name(each("", " ", "a\nb"))
-
-table Writer  | arguments: Str {
-  add_jo      | "book add jo jo.txt"
-  replace_sam | "book add sam jo.txt"
-  change      | "book change sam home 2027-01-05"
-  undo        | "book undo sam 2027-01-05"
-  plan        | "book plan sam 6h8a 2027-03-22"
-  unplan      | "book unplan sam 2027-04-01 2027-04-09"
-  remove      | "book remove sam"
-}
-
-test "two commands at once act as if one ran after the other" with scenarios {
-  set_time_limit(120s)
-  (first, second) = (each(Writer.all), each(Writer.all))
-  with_book(() => check_concurrent(first.arguments, second.arguments))
-}
-
-test "a reader sees the book before a change or after it" with scenarios {
-  writer = each(Writer.all)
-  with_book(() => check_concurrent(writer.arguments, "book days sam"))
-}
-
-test "whatever fails, the book is the old one or the new one" with scenarios {
-  set_time_limit(120s)
-  writer = each(Writer.all)
-  with_book(() => {
-    _ = printed("change sam away 2027-01-05")  // This gives `undo` something to take back.
-    _ = printed("plan sam h 2027-03-29")       // This does the same for `unplan`.
-    check_all_or_nothing(writer.arguments, reads: ["book days sam", "book cycles"])
-  })
-}
-
-test "two commands that both start a book lose neither calendar" with scenarios {
-  with_book(() => check_concurrent("new add sam sam.txt", "new add jo jo.txt"))
-}
-
-test "whatever fails, a new book is whole or isn't there" with scenarios {
-  with_book(() => check_all_or_nothing("new add jo jo.txt", reads: ["new days jo"]))
-}
