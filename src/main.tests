@@ -1,34 +1,19 @@
-// These tests run the real main on a simulated machine.
+// Examples of the commands, on a simulated machine. The others that run main are in refusals.tests,
+// sessions.tests and crashes.tests.
 import codec
 import server/scenarios { run_command, write_file }
 import ./samples { flipped, mine, school, shifts, weekdays, with_leave, worked, written }
-import ./scenes { jo, printed, refused, sam, with_book, without_book }
+import ./scenes { added, jo, printed, refused, sam, with_book, without_book }
+
+// --- Adding calendars, and reading them back.
+
+expect is_name("Zoë and Max") and not is_name(each("", " ", "a\nb"))
 
 test "every day reads back as it was entered" with scenarios {
   with_book(() => {
     _ = printed("add jo -", input: jo())
     expect printed("days sam") == sam() and printed("days jo") == jo()
     expect printed("days sam 2027-01-30") == "2027-01-30 home\n"
-  })
-}
-
-test "days past either end are marked" with scenarios {
-  with_book(() => {
-    expect printed("days sam 2027-01-03 2027-01-04")
-      == "2027-01-03 (projected) home\n2027-01-04 away\n"
-    expect printed("days sam 2027-03-28 2027-03-29")
-      == "2027-03-28 home\n2027-03-29 (projected) away\n"
-  })
-}
-
-test "a change overrides the cycle, outlives a new calendar and can be undone" with scenarios {
-  with_book(() => {
-    expect printed("change sam home 2027-01-05 2027-01-06") == ""
-    _ = printed("add sam sam.txt")
-    expect printed("days sam 2027-01-06 2027-01-07")
-      == "2027-01-06 home (changed, was away)\n2027-01-07 away\n"
-    expect printed("undo sam 2027-01-01 2027-12-31") == ""
-    expect printed("days sam") == sam()
   })
 }
 
@@ -55,10 +40,19 @@ test "a spreadsheet's rows are added, and part of a change is undone" with scena
   })
 }
 
+test "days past either end are marked" with scenarios {
+  with_book(() => {
+    expect printed("days sam 2027-01-03 2027-01-04")
+      == "2027-01-03 (projected) home\n2027-01-04 away\n"
+    expect printed("days sam 2027-03-28 2027-03-29")
+      == "2027-03-28 home\n2027-03-29 (projected) away\n"
+  })
+}
+
 test "a new calendar drops the earlier days that it lacks, which are then guessed" with scenarios {
   with_book(() => {
     expect printed("days sam 2027-01-30") == "2027-01-30 home\n"
-    _ = printed("add sam -", input: written(mine.repeat(2), "2027-02-15"))
+    _ = added("sam", "2027-02-15", mine.repeat(2))
     expect printed("days sam 2027-01-30") == "2027-01-30 (projected) away\n"
   })
 }
@@ -81,6 +75,19 @@ test "the cycles are listed, with their exceptions and changes" with scenarios {
   })
 }
 
+// --- One-time changes, and removing someone.
+
+test "a change overrides the cycle, outlives a new calendar and can be undone" with scenarios {
+  with_book(() => {
+    expect printed("change sam home 2027-01-05 2027-01-06") == ""
+    _ = printed("add sam sam.txt")
+    expect printed("days sam 2027-01-06 2027-01-07")
+      == "2027-01-06 home (changed, was away)\n2027-01-07 away\n"
+    expect printed("undo sam 2027-01-01 2027-12-31") == ""
+    expect printed("days sam") == sam()
+  })
+}
+
 test "changing or removing one person leaves the others alone" with scenarios {
   with_book(() => {
     _ = printed("add jo jo.txt")
@@ -91,6 +98,8 @@ test "changing or removing one person leaves the others alone" with scenarios {
       == refused("the book has no calendar for jo")
   })
 }
+
+// --- Questions.
 
 test "the family's questions" with scenarios {
   with_book(() => {
@@ -113,65 +122,18 @@ test "the family's questions" with scenarios {
   })
 }
 
-// Adds a calendar that starts on 2026-01-05, and returns what's printed.
-fn added(name: Str, picture: Str) -> Text {
-  printed("add {name} -", input: written(picture, "2026-01-05"))
-}
-
-fn year_at_the_mine() -> Text { with_leave(worked(mine, 364), [(84, 14), (273, 14)]) }
-
-test "leave doesn't shift the days after a calendar" with scenarios {
-  without_book(() => {
-    expect added("mine", year_at_the_mine())
-      == "mine: 364 days from 2026-01-05 to 2027-01-03, in 1 piece with 0 exceptions\n"
-    expect printed("free --from 2027-01-04") == "2027-01-11 (projected) to 2027-01-17 (projected)\n"
-  })
-}
-
-test "leave doesn't shift the days before a calendar" with scenarios {
+test "a search starts today, unless it's given a date" with scenarios {
   with_book(() => {
-    expect added("half", with_leave(worked(mine, 182), [(84, 14)]))
-      == "half: 182 days from 2026-01-05 to 2026-07-05, in 1 piece with 0 exceptions\n"
-    expect printed("days half 2025-12-28 2025-12-29")
-      == "2025-12-28 (projected) away\n2025-12-29 (projected) home\n"
+    today = time.date(Clock.now())
+    expect run_command("book free --days 8") == run_command("book free --days 8 --from {today}")
   })
 }
 
-test "leave and swapped days don't come round again" with scenarios {
-  picture = with_leave(flipped(worked(shifts, 364), [33, 37, 354, 358]), [(208, 12), (304, 12)])
-  with_book(() => {
-    expect added("shifts", picture)
-      == "shifts: 364 days from 2026-01-05 to 2027-01-03, in 2 pieces with 4 exceptions\n"
-    expect printed("count 2027-01-04 2027-12-31 --who shifts")
-      == "182 days together from 2027-01-04 (projected) to 2027-12-31 (projected): "
-        + "0 recorded, 182 projected\n"
-  })
-}
-
-test "a long break that's part of the cycle does come round again" with scenarios {
-  with_book(() => {
-    expect added("long", (shifts.repeat(10) + "H".repeat(16)).repeat(5))
-      == "long: 480 days from 2026-01-05 to 2027-04-29, in 1 piece with 0 exceptions\n"
-    expect printed("free --from 2027-05-01 --days 14 --who long")
-      == "2027-07-15 (projected) to 2027-07-28 (projected)\n"
-  })
-}
-
-fn three_long_swings() -> Text {
-  written((".".repeat(120) + "H".repeat(120)).repeat(3), "2025-01-06")
-}
-
-test "a long swing carries on in step after three turns" with scenarios {
-  with_book(() => {
-    expect printed("add sam -", input: three_long_swings())
-      == "sam: 720 days from 2025-01-06 to 2026-12-26, in 6 pieces with 0 exceptions\n"
-    expect printed("free --from 2026-12-27") == "2027-04-26 (projected) to 2027-05-02 (projected)\n"
-  })
-}
+fn three_long_swings() -> Text { (".".repeat(120) + "H".repeat(120)).repeat(3) }
 
 test "nth says how many guessed days it counted on its way to a recorded one" with scenarios {
-  with_book(() => {
-    _ = printed("add sam -", input: three_long_swings())
+  without_book(() => {
+    _ = added("sam", "2025-01-06", three_long_swings())
     expect printed("nth 10 --from 2025-01-02") == "2025-05-11: 6 recorded, 4 projected\n"
     expect printed("nth 4 --from 2025-01-02") == "2025-01-05 (projected)\n"
     expect printed("nth 6 --from 2025-01-06") == "2025-05-11\n"
@@ -185,12 +147,104 @@ test "nth says how many guessed days it counted on its way to a recorded one" wi
   })
 }
 
+test "breaks are listed whole, cut at the span's ends and kept by their size" with scenarios {
+  without_book(() => {
+    expect added("sam", "2027-02-20", "HHH..HHHHH.HHHHHHHHHH")
+      == "sam: 21 days from 2027-02-20 to 2027-03-12, in 1 piece with 0 exceptions\n"
+    expect added("jo", "2027-02-20", ".HHHHH.HHHHHHHHHHHHH.")
+      == "jo: 21 days from 2027-02-20 to 2027-03-12, in 1 piece with 0 exceptions\n"
+    expect printed("breaks 2027-02-20 2027-03-12") == """
+      2027-02-21,2027-02-22,2
+      2027-02-25,2027-02-25,1
+      2027-02-27,2027-03-01,3
+      2027-03-03,2027-03-11,9
+
+      """
+    expect printed("breaks 2027-02-28 2027-03-05 --days 3") == "2027-03-03,2027-03-05,3\n"
+    expect printed("breaks 2027-02-23 2027-02-24") == ""
+
+    expect printed("change sam home 2027-03-02") == ""
+    expect printed("breaks 2027-02-20 2027-03-12 --who sam")
+      == "2027-02-20,2027-02-22,3\n2027-02-25,2027-03-12,16\n"
+  })
+}
+
+test "a break with any projected day stays on one line, and is marked" with scenarios {
+  with_book(() => {
+    expect printed("breaks 2027-03-22 2027-04-12")
+      == "2027-03-22,2027-03-28,7\n2027-04-12,2027-04-12,1,projected\n"
+
+    _ = printed("change sam home 2027-01-04")
+    _ = printed("plan sam h 2027-03-29")
+    expect printed("breaks 2027-01-01 2027-01-05") == "2027-01-01,2027-01-04,4,projected\n"
+    expect printed("breaks 2027-01-04 2027-01-05") == "2027-01-04,2027-01-04,1\n"
+    expect printed("breaks 2027-03-20 2027-03-28") == "2027-03-22,2027-03-28,7\n"
+    expect printed("breaks 2027-03-20 2027-03-29") == "2027-03-22,2027-03-29,8,projected\n"
+    expect printed("breaks 0000-01-01 9999-12-31 --days 9")
+      == "2027-03-22,9999-12-31,2911998,projected\n"
+
+    // Jo's calendar ends first, which only matters if Jo is asked about.
+    _ = printed("add jo jo.txt")
+    expect printed("breaks 2027-03-22 2027-03-28") == "2027-03-26,2027-03-28,3,projected\n"
+    expect printed("breaks 2027-03-22 2027-03-28 --who sam") == "2027-03-22,2027-03-28,7\n"
+  })
+}
+
+// --- Guesses.
+
+fn year_at_the_mine() -> Text { with_leave(worked(mine, 364), [(84, 14), (273, 14)]) }
+
+test "leave doesn't shift the days after a calendar" with scenarios {
+  without_book(() => {
+    expect added("mine", "2026-01-05", year_at_the_mine())
+      == "mine: 364 days from 2026-01-05 to 2027-01-03, in 1 piece with 0 exceptions\n"
+    expect printed("free --from 2027-01-04") == "2027-01-11 (projected) to 2027-01-17 (projected)\n"
+  })
+}
+
+test "leave doesn't shift the days before a calendar" with scenarios {
+  without_book(() => {
+    expect added("half", "2026-01-05", with_leave(worked(mine, 182), [(84, 14)]))
+      == "half: 182 days from 2026-01-05 to 2026-07-05, in 1 piece with 0 exceptions\n"
+    expect printed("days half 2025-12-28 2025-12-29")
+      == "2025-12-28 (projected) away\n2025-12-29 (projected) home\n"
+  })
+}
+
+test "leave and swapped days don't come round again" with scenarios {
+  picture = with_leave(flipped(worked(shifts, 364), [33, 37, 354, 358]), [(208, 12), (304, 12)])
+  without_book(() => {
+    expect added("shifts", "2026-01-05", picture)
+      == "shifts: 364 days from 2026-01-05 to 2027-01-03, in 2 pieces with 4 exceptions\n"
+    expect printed("count 2027-01-04 2027-12-31 --who shifts")
+      == "182 days together from 2027-01-04 (projected) to 2027-12-31 (projected): "
+        + "0 recorded, 182 projected\n"
+  })
+}
+
+test "a long break that's part of the cycle does come round again" with scenarios {
+  without_book(() => {
+    expect added("long", "2026-01-05", (shifts.repeat(10) + "H".repeat(16)).repeat(5))
+      == "long: 480 days from 2026-01-05 to 2027-04-29, in 1 piece with 0 exceptions\n"
+    expect printed("free --from 2027-05-01 --days 14 --who long")
+      == "2027-07-15 (projected) to 2027-07-28 (projected)\n"
+  })
+}
+
+test "a long swing carries on in step after three turns" with scenarios {
+  without_book(() => {
+    expect added("sam", "2025-01-06", three_long_swings())
+      == "sam: 720 days from 2025-01-06 to 2026-12-26, in 6 pieces with 0 exceptions\n"
+    expect printed("free --from 2026-12-27") == "2027-04-26 (projected) to 2027-05-02 (projected)\n"
+  })
+}
+
 test "a boarder keeps the summer, with or without every second weekend at home" with scenarios {
   fortnight = ".".repeat(12) + "HH"
   term = each(".".repeat(68), worked(fortnight, 68))
   year = (term + "H".repeat(16)).repeat(3) + term + "H".repeat(44)
   without_book(() => {
-    expect printed("add kim -", input: written(year.repeat(3), "2025-02-03"))
+    expect added("kim", "2025-02-03", year.repeat(3))
       == "kim: 1,092 days from 2025-02-03 to 2028-01-30, in 1 piece with 0 exceptions\n"
     expect printed("count 2028-12-16 2029-01-28")
       == "44 days together from 2028-12-16 (projected) to 2029-01-28 (projected): "
@@ -205,8 +259,8 @@ test "one day off sick doesn't come round again" with scenarios {
 
   // Besides their weeks off, they're at home on these days. Day 429 is Wednesday 2027-03-10.
   days_off = [88, 147, 347, 429, 518, 711]
-  with_book(() => {
-    expect added("kids", flipped(first_year + second_year, days_off))
+  without_book(() => {
+    expect added("kids", "2026-01-05", flipped(first_year + second_year, days_off))
       == "kids: 728 days from 2026-01-05 to 2028-01-02, in 4 pieces with 2 exceptions\n"
     expect printed("days kids 2028-03-07 2028-03-11") == """
       2028-03-07 (projected) away
@@ -222,7 +276,7 @@ test "one day off sick doesn't come round again" with scenarios {
 test "a settled new roster keeps its Fridays off, though it passes for a school" with scenarios {
   picture = weekdays.repeat(104) + "....HHH".repeat(46)
   without_book(() => {
-    expect printed("add jo -", input: written(picture, "2024-01-01"))
+    expect added("jo", "2024-01-01", picture)
       == "jo: 1,050 days from 2024-01-01 to 2026-11-15, in 2 pieces with 0 exceptions\n"
     expect printed("days jo 2026-12-31 2027-01-01")
       == "2026-12-31 (projected) away\n2027-01-01 (projected) home\n"
@@ -236,19 +290,21 @@ test "a saved book keeps its projections until the calendar is added again" with
     + "ff01803f00f00700fe00c01f00f803007f00e00f00fcffff3f00f00700fe00c01f0062196c01582e00c01f"
     + "00f803007f00e0ffffff01803f00f00700fe00c01f00f803007f00e00f00fcffff3f00f00700fe00c01f00"
     + "601e5b5131"
-  with_book(() => {
+  without_book(() => {
     write_file("book", codec.from_hex(saved) else panic("not hex"))
-    _ = printed("add jo jo.txt")
+    _ = printed("add jo -", input: jo())
     _ = printed("change mine home 2028-01-01")
     _ = printed("plan mine 7a7h 2027-06-07")
     expect printed("days mine") == written(year_at_the_mine(), "2026-01-05")
     expect printed("nth 1 --from 2027-01-04 --who mine") == "2027-01-18 (projected)\n"
 
-    _ = added("mine", year_at_the_mine())
+    _ = added("mine", "2026-01-05", year_at_the_mine())
     expect printed("days mine") == written(year_at_the_mine(), "2026-01-05")
     expect printed("nth 1 --from 2027-01-04 --who mine") == "2027-01-11 (projected)\n"
   })
 }
+
+// --- Plans.
 
 test "a plan says how many of its recorded days differ, whatever has been changed" with scenarios {
   with_book(() => {
@@ -260,7 +316,7 @@ test "a plan says how many of its recorded days differ, whatever has been change
     expect printed("plan sam h 2027-01-03 2027-01-03")
       == "sam: planned 2027-01-03 (projected) to 2027-01-03 (projected)\n"
 
-    _ = added("long", mine.repeat(100))
+    _ = added("long", "2026-01-05", mine.repeat(100))
     expect printed("plan long h 0000-01-01")
       == "long: planned 0000-01-01 (projected) to 9999-12-31 (projected), "
         + "recorded days that differ: 1,400 of 2,100\n"
@@ -286,7 +342,7 @@ test "the questions follow a plan on both sides, until it's unplanned" with scen
 
 test "a change of crew, with leave, an unplanned day and a change" with scenarios {
   without_book(() => {
-    expect printed("add sam -", input: written(mine.repeat(2), "2027-01-04"))
+    expect added("sam", "2027-01-04", mine.repeat(2))
       == "sam: 42 days from 2027-01-04 to 2027-02-14, in 1 piece with 0 exceptions\n"
     expect printed("plan sam 6h8a 2027-02-08")
       == "sam: planned 2027-02-08 to 9999-12-31 (projected), recorded days that differ: 1 of 7\n"
@@ -365,55 +421,3 @@ test "a plan outlives a new calendar, even under recorded days, but not `remove`
     expect printed("days sam 2027-03-23") == "2027-03-23 (projected) away\n"
   })
 }
-
-test "breaks are listed whole, cut at the span's ends and kept by their size" with scenarios {
-  without_book(() => {
-    expect printed("add sam -", input: written("HHH..HHHHH.HHHHHHHHHH", "2027-02-20"))
-      == "sam: 21 days from 2027-02-20 to 2027-03-12, in 1 piece with 0 exceptions\n"
-    expect printed("add jo -", input: written(".HHHHH.HHHHHHHHHHHHH.", "2027-02-20"))
-      == "jo: 21 days from 2027-02-20 to 2027-03-12, in 1 piece with 0 exceptions\n"
-    expect printed("breaks 2027-02-20 2027-03-12") == """
-      2027-02-21,2027-02-22,2
-      2027-02-25,2027-02-25,1
-      2027-02-27,2027-03-01,3
-      2027-03-03,2027-03-11,9
-
-      """
-    expect printed("breaks 2027-02-28 2027-03-05 --days 3") == "2027-03-03,2027-03-05,3\n"
-    expect printed("breaks 2027-02-23 2027-02-24") == ""
-
-    expect printed("change sam home 2027-03-02") == ""
-    expect printed("breaks 2027-02-20 2027-03-12 --who sam")
-      == "2027-02-20,2027-02-22,3\n2027-02-25,2027-03-12,16\n"
-  })
-}
-
-test "a break with any projected day stays on one line, and is marked" with scenarios {
-  with_book(() => {
-    expect printed("breaks 2027-03-22 2027-04-12")
-      == "2027-03-22,2027-03-28,7\n2027-04-12,2027-04-12,1,projected\n"
-
-    _ = printed("change sam home 2027-01-04")
-    _ = printed("plan sam h 2027-03-29")
-    expect printed("breaks 2027-01-01 2027-01-05") == "2027-01-01,2027-01-04,4,projected\n"
-    expect printed("breaks 2027-01-04 2027-01-05") == "2027-01-04,2027-01-04,1\n"
-    expect printed("breaks 2027-03-20 2027-03-28") == "2027-03-22,2027-03-28,7\n"
-    expect printed("breaks 2027-03-20 2027-03-29") == "2027-03-22,2027-03-29,8,projected\n"
-    expect printed("breaks 0000-01-01 9999-12-31 --days 9")
-      == "2027-03-22,9999-12-31,2911998,projected\n"
-
-    // Jo's calendar ends first, which only matters if Jo is asked about.
-    _ = printed("add jo jo.txt")
-    expect printed("breaks 2027-03-22 2027-03-28") == "2027-03-26,2027-03-28,3,projected\n"
-    expect printed("breaks 2027-03-22 2027-03-28 --who sam") == "2027-03-22,2027-03-28,7\n"
-  })
-}
-
-test "a search starts today, unless it's given a date" with scenarios {
-  with_book(() => {
-    today = time.date(Clock.now())
-    expect run_command("book free --days 8") == run_command("book free --days 8 --from {today}")
-  })
-}
-
-expect is_name("Zoë and Max") and not is_name(each("", " ", "a\nb"))

@@ -26,6 +26,11 @@ pub fn printed(command: Str, input: Str = "") -> Text {
   outcome.stdout
 }
 
+// Adds a calendar that starts on `first`, and returns what's printed.
+pub fn added(name: Str, first: Str, picture: Str) -> Text {
+  printed("add {name} -", input: written(picture, first))
+}
+
 pub fn refused(message: Str, exit_code: u8 = 2) -> CommandResult {
   CommandResult { exit_code, stderr: "roster: {message}\n" }
 }
