@@ -54,39 +54,54 @@ fn marked(people: [Person], day: Int) -> Text {
   date_of(day) + if is_recorded(people, day) { "" } else { " (projected)" }
 }
 
+type Action = add | remove | undo | change_away | change_home
+
+// Changes to home come twice as often, so that there are days together to find.
+const actions: List<Action> = [:add, :remove, :undo, :change_away, :change_home, :change_home]
+
+// A stranger has to be added first, and the last person can't be removed.
+fn draw_action(edit rng: random.Rng, people: Map<Text, Person>, name: Str) -> Action {
+  if not people.has(name) { return :add }
+  action = actions[rng.below(actions.size)]
+  if action is :remove and people.size == 1 { :change_home } else { action }
+}
+
+fn draw_person(edit rng: random.Rng) -> Person {
+  turn = [mine, shifts, "...HH"][rng.below(3)]
+  start = rng.below(30)
+  Person { turn, start, end: start + rng.between(90, 110), swapped: start + rng.below(20) }
+}
+
 // Runs one command that changes the book, and does the same to the model.
 fn take_random_step(edit rng: random.Rng, edit people: Map<Text, Person>) {
   name = ["ann", "bo", "cy"][rng.below(3)]
-  action = if people.has(name) { rng.below(6) } else { 0 }
+  action = draw_action(edit rng, people, name)
   first = rng.between(-20, 130)
   last = first + rng.below(20)
-  if action == 0 {
-    turn = [mine, shifts, "...HH"][rng.below(3)]
-    start = rng.below(30)
-    var person = Person {
-      turn,
-      start,
-      end: start + rng.between(90, 110),
-      swapped: start + rng.below(20),
-    }
+  match action {
+    :add => {
+      var person = draw_person(edit rng)
+      if people.get(name) is some(was) {
+        person.changes = was.changes
+        person.statements = was.statements
+      }
 
-    if people.get(name) is some(was) {
-      person.changes = was.changes
-      person.statements = was.statements
+      _ = printed("add {name} -", input: person.calendar())
+      people[name] = person
     }
-
-    _ = printed("add {name} -", input: person.calendar())
-    people[name] = person
-  } else if action == 1 and people.size > 1 {
-    expect printed("remove {name}") == ""
-    _ = people.swap_remove(name)
-  } else if action == 2 {
-    expect printed("undo {name} {date_of(first)} {date_of(last)}") == ""
-    people[name].changes.retain((day, _) => day < first or day > last)
-  } else {
-    place = if action == 3 { "away" } else { "home" }
-    expect printed("change {name} {place} {date_of(first)} {date_of(last)}") == ""
-    for day in first..=last { people[name].changes[day] = action != 3 }
+    :remove => {
+      expect printed("remove {name}") == ""
+      _ = people.swap_remove(name)
+    }
+    :undo => {
+      expect printed("undo {name} {date_of(first)} {date_of(last)}") == ""
+      people[name].changes.retain((day, _) => day < first or day > last)
+    }
+    :change_away | :change_home => {
+      place = if action is :change_home { "home" } else { "away" }
+      expect printed("change {name} {place} {date_of(first)} {date_of(last)}") == ""
+      for day in first..=last { people[name].changes[day] = action is :change_home }
+    }
   }
 }
 
@@ -134,7 +149,8 @@ fn expect_answers(edit rng: random.Rng, people: [Person], who: Str) {
 
   total = shared.count(day => day <= last)
   recorded = shared.count(day => day <= last and is_recorded(people, day))
-  var count = "{total.with_noun("day", "days")} together from {marked(people, first)} to {marked(people, last)}"
+  dates = "{marked(people, first)} to {marked(people, last)}"
+  var count = "{total.with_noun("day", "days")} together from {dates}"
   if not is_recorded(people, first) or not is_recorded(people, last) {
     count.add(": {recorded} recorded, {total - recorded} projected")
   }
@@ -198,36 +214,32 @@ fn break_lines(people: [Person], days: [Int], fewest: Int) -> Text {
   lines
 }
 
+// Takes random steps, each followed by a plan or an unplan if there are to be plans. Then it asks
+// about everyone, about some of them, and for each one's days.
+fn expect_session(seed: u64, steps: Int, has_plans: Bool) {
+  var rng = random.new(seed), people = Map<Text, Person>()
+  for _ in 0..steps {
+    take_random_step(edit rng, edit people)
+    if has_plans { take_planning_step(edit rng, edit people) }
+  }
+
+  expect_answers(edit rng, people.values(), "")
+  named = people.keys().last_items(rng.between(1, 2))
+  who = named.map(name => " --who {name}").join("")
+  expect_answers(edit rng, named.map(name => people[name]), who)
+  for name, person in people {
+    expect printed("days {name} {date_of(-45)} {date_of(174)}")
+      == List.filled_by(220, at => person.line(at - 45)).join("")
+  }
+}
+
 test "after any commands, each answer is the one that the calendars give day by day" (seed: u64)
     with scenarios {
   set_time_limit(120s)
-  without_book(() => {
-    var rng = random.new(seed), people = Map<Text, Person>()
-    for _ in 0..10 { take_random_step(edit rng, edit people) }
-
-    expect_answers(edit rng, people.values(), "")
-    named = people.keys().last_items(rng.between(1, 2))
-    expect_answers(
-      edit rng,
-      named.map(name => people[name]),
-      named.map(name => " --who {name}").join(""),
-    )
-  })
+  without_book(() => expect_session(seed, steps: 10, has_plans: false))
 }
 
 test "after any plans too, each day and each answer is the model's" (seed: u64) with scenarios {
   set_time_limit(120s)
-  without_book(() => {
-    var rng = random.new(seed), people = Map<Text, Person>()
-    for _ in 0..7 {
-      take_random_step(edit rng, edit people)
-      take_planning_step(edit rng, edit people)
-    }
-
-    expect_answers(edit rng, people.values(), "")
-    for name, person in people {
-      expect printed("days {name} {date_of(-45)} {date_of(174)}")
-        == List.filled_by(220, at => person.line(at - 45)).join("")
-    }
-  })
+  without_book(() => expect_session(seed, steps: 7, has_plans: true))
 }
