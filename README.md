@@ -1,10 +1,23 @@
 # roster
 
-Compresses years of day-by-day calendars into repeating bit patterns and exceptions, and then counts
-and finds the days that a family has at home together, without expanding them.
+`roster` is a command that finds the days when a family is at home together. It's for households
+where one person flies out to work, another works shifts and the children have school terms. You
+give it each person's day-by-day calendar, and it can count the days together, find the tenth one or
+find the next free week.
 
-Build it with `stet build -o tmp/roster`, and put that on your PATH. demo/ has two years each of a
-miner, a shift worker and a school, which make a book of about 400 bytes.
+It keeps the calendars in one small file, called a book, as repeating cycles and exceptions. Beyond
+the ends of a calendar it guesses, and marks those days as `(projected)`. The answers are
+[proved](#whats-proved-and-what-isnt) to follow the book, but the guesses are only tested, and can
+be wrong.
+
+## Getting started
+In this folder, build the program and put it on your PATH:
+
+    stet build -o tmp/roster
+    export PATH="$PWD/tmp:$PATH"
+
+demo/ has two years each of a miner, a shift worker and a school. The first `add` creates the book,
+and all three calendars take about 400 bytes of it.
 
     $ roster family.book add sam demo/sam.txt
     sam: 728 days from 2026-01-05 to 2028-01-02, in 1 piece with 3 exceptions
@@ -12,6 +25,10 @@ miner, a shift worker and a school, which make a book of about 400 bytes.
     jo: 728 days from 2026-01-05 to 2028-01-02, in 5 pieces with 1 exception
     $ roster family.book add kids demo/kids.txt
     kids: 728 days from 2026-01-05 to 2028-01-02, in 11 pieces with 3 exceptions
+
+Now you can ask how many days they have together in ten years, when the tenth one comes, and when
+they next have a free week, or four free days in a row.
+
     $ roster family.book count 2027-01-01 2036-12-31
     280 days together from 2027-01-01 to 2036-12-31 (projected): 29 recorded, 251 projected
     $ roster family.book nth 10 --from 2027-01-08
@@ -20,10 +37,53 @@ miner, a shift worker and a school, which make a book of about 400 bytes.
     2027-07-19 to 2027-07-25
     $ roster family.book free --from 2028-01-01 --days 4
     2028-04-20 (projected) to 2028-04-23 (projected)
+
+If a day turns out differently, make a one-time change. It wins over the calendar, and over any plan
+or guess.
+
     $ roster family.book change sam away 2027-07-21
     $ roster family.book days sam 2027-07-20 2027-07-21
     2027-07-20 home
     2027-07-21 away (changed, was home)
+
+The examples below carry on with this book.
+
+## Commands
+| `roster BOOK …` | What it does |
+|-|-|
+| `add NAME CALENDAR` | Adds a calendar, or [replaces all of it](#calendars). `-` is standard input |
+| `days NAME [FIRST] [LAST]` | Prints the whole calendar, one day or a span |
+| `cycles [NAME]` | Shows the pieces, exceptions, guesses and plans. `H` is home, and a dot is away |
+| `change NAME home\|away FIRST [LAST]` | Makes a one-time change |
+| `undo NAME FIRST [LAST]` | Takes changes back |
+| `plan NAME PATTERN FIRST [LAST]` | States a pattern, through LAST or for good |
+| `unplan NAME FIRST [LAST]` | Takes every plan off a span, through LAST or for good, which returns it to the guess |
+| `remove NAME` | Removes a person, with their plans and changes |
+| `count FIRST LAST` | Counts the days together, including both ends |
+| `nth N [--from DATE]` | Finds the Nth day together, counting from today by default |
+| `free [--days N] [--from DATE]` | Finds the next seven days in a row together, or N |
+| `breaks FIRST LAST [--days N]` | Lists the breaks together, or those of N days or more, including both ends |
+
+The last four are about everyone, or just those named by `--who sam --who jo`. The exit code is 1
+if `nth` or `free` finds nothing up to 9999-12-31, 2 for an error, and 101 if output is lost.
+
+## Calendars
+A line has a date, and then `home` or `away` for that day and for as many of the next ones as you
+like. Spaces, tabs or commas separate them, and `#` starts a comment. The days have to be in order,
+with none left out, so a blank cell (two commas or two tabs) before a word is refused.
+
+    2027-01-04,away
+    2027-01-05 away away home   # the 5th, 6th and 7th
+
+A spreadsheet's error isn't a comment. The calendar is refused if any line's first `#` begins
+`#N/A`, `#REF!`, `#VALUE!`, `#DIV/0!`, `#NAME?`, `#NUM!`, `#NULL!` or `#ERROR!`. **Only those
+eight are refused.** Any other error, such as `#SPILL!` or a translated one, is read as a comment,
+and can hide the days after it.
+
+**Adding a calendar again replaces the old one, and drops any earlier days that the new one lacks.**
+It drops any later ones too. There's no warning and no way back, and those days are then projected.
+So to add a new year, put it at the end of the old calendar, and add the whole file again. The
+person's plans and one-time changes are kept.
 
 ## Breaks
 A break is a whole row of days together. `breaks` lists them for a spreadsheet, in date order, each
@@ -39,21 +99,8 @@ is cut there, and `--days` keeps those that are still that long.
     2028-01-24,2028-01-26,3,projected
     2028-04-20,2028-04-23,4,projected
 
-The dates are always plain. If any day of a break is [projected](#projected-days), its line says so
-in a fourth cell, but doesn't say which days. If there's no break, nothing is printed.
-
-## Calendars
-A line has a date, and then `home` or `away` for that day and for as many of the next ones as you
-like. Spaces, tabs or commas separate them, and `#` starts a comment. The days have to be in order,
-with none left out, so a blank cell (two commas or two tabs) before a word is refused.
-
-    2027-01-04,away
-    2027-01-05 away away home   # the 5th, 6th and 7th
-
-A spreadsheet's error isn't a comment. The calendar is refused if any line's first `#` begins
-`#N/A`, `#REF!`, `#VALUE!`, `#DIV/0!`, `#NAME?`, `#NUM!`, `#NULL!` or `#ERROR!`. **Only those
-eight are refused.** Any other error, such as `#SPILL!` or a translated one, is read as a comment,
-and can hide the days after it.
+The dates are always plain. If any of a line's days is [projected](#projected-days), the line says
+so in a fourth cell, but doesn't say which days. If there's no break, nothing is printed.
 
 ## Plans
 A plan states days that no calendar shows yet. Its pattern is a row of marks, each with an optional
@@ -82,117 +129,26 @@ school year is `h`, with `5a2h` from the first Monday of each term:
     $ roster family.book free --from 2028-01-01 --days 4
     2028-07-17 (projected) to 2028-07-20 (projected)
 
-A one-time change comes first, then the recorded day, then a plan, and last the guess below. A plan
-may come before the calendar, or overlap it. It then says how many recorded days differ, which shows
-up a wrong start, and its part under them is kept in case a new calendar doesn't cover them.
+A one-time change comes first, then the recorded day, then a plan, and last the guess. A plan may
+come before the calendar, or overlap it. If it covers any recorded days, it says how many of them
+differ, which shows up a wrong start. Its part under them is kept in case a new calendar doesn't
+cover them.
 
     $ roster family.book plan sam 14a7h 2027-11-29 2028-01-16
     sam: planned 2027-11-29 to 2028-01-16 (projected), recorded days that differ: 0 of 35
 
 ## Projected days
-Days before or after a calendar are marked `(projected)`, even if they're planned. If `nth` starts
+Days before or after a calendar are marked `(projected)`, even if they're planned. In a shared
+answer, a day is marked if it's outside the calendar of anyone who was asked about. If `nth` starts
 on a projected day and finds a recorded one, it splits the days that it counted, as `count` does:
 
     $ roster family.book nth 10 --from 2025-12-20
     2026-04-15: 6 recorded, 4 projected
 
-With no plan, projected days are guessed, and plans never influence the guess. Each end is judged by
-its own 52 weeks, or by the whole calendar if that's shorter. A roster fits those weeks if:
-- it has 56 days at most, of both kinds;
-- it's worked there exactly, twice running, starting anywhere in its turn;
-- they keep in step with it, apart from at most four spells of leave (seven or more days at home in
-  a row) and six other days.
-
-A fitting roster is projected in step, without the leave or the odd days. If several fit, it's the
-one with the most days right, and then the shortest. Two things outrank it:
-- **A longer cycle,** of up to 366 days, that's worked exactly four times running and reaches into
-  those weeks. One of over 56 days is projected if the weeks keep in step with it, as above, and
-  otherwise that end is projected as if no roster fitted. A shorter one only counts if it's still
-  the routine at that end.
-- **A school year.** With two years or more, the end year repeats if it shares a term with the year
-  beside it, and is a better guide to that year than the roster is.
-
-**An exact calendar** is two or more exact turns of a cycle of up to 366 days, starting and stopping
-anywhere in a turn. The shortest such cycle is projected, ahead of any other guess, except at an end
-where a roster fits and isn't outranked.
-
-Where no roster or long cycle fits, and the calendar is neither exact nor a school's, the nearest
-repeating stretch is projected, or else the 52 weeks themselves.
-
-**A day off school** doesn't come round again, wherever the 52 weeks repeat and share a term with
-the year beside them. Take a day of the week that the term has at school. If only one of the two
-years has it at home, in a row of under seven days at home with weekends included, it's guessed as a
-school day. That goes for a public holiday that has moved, too. The rule also covers a calendar of
-under two years, for the days that it has in both. A settled new roster's own days off aren't missed
-school, so they do come round again.
-
-**The rule's limit.** A calendar can't always tell leave from a long cycle.
-- A cycle of over 56 days that looks like a short roster with leave loses its long break, until the
-  calendar has four exact turns of it. Leave that's taken in the same place four turns running may
-  be projected as part of a cycle.
-- A long swing with an odd day may be missed, until it has four exact turns. Under two turns of any
-  roster, such as 35 days of `14a7h`, may just be repeated as they stand.
-- School holidays can be taken for leave, and left out, with under two years of calendar or if they
-  mostly fall in different weeks in the two years.
-- With more than six odd days besides four spells of leave, or a change of crew or roster within the
-  52 weeks, no roster may fit. Leave can then still shift the projection, or come round again. Swaps
-  alone can do harm too: eight near the end can replace two years of `14a7h` with a 19-day cycle.
-- A new crew or roster often takes two or three turns to be noticed, but one that's like the old can
-  take far longer. Going from `21a7h` to `14a14h` takes five turns, from `8a6h` to `7a7h` eleven,
-  and from a nine-day fortnight to `5a2h` fourteen. `14a7h`, moved by one day, keeps its old step
-  for five turns.
-- A former roster can come back for a while, nearly a year after a change. With two years of `5a2h`
-  and then 46 to 48 weeks of `4a3h`, the old roster's last weeks are projected each year. The new
-  roster's days off are kept, and aren't taken for days off school.
-- A term is four like weeks with both kinds of day, so four weeks all away aren't a term. A boarder,
-  a child who's home every second weekend or one who's often off sick may share none. They can then
-  lose the holidays, summer included, unless the calendar is exact. Even an exact one loses them if
-  a roster such as `12a2h` fits and isn't outranked.
-- A school year repeats every 52 weeks, so its holidays come about 12 days earlier each decade. A
-  week of holiday that has moved since last year may be dropped.
-- Sickness next to a holiday may be repeated, as may any illness that makes seven days at home in a
-  row. So may a single day, if the guess is some other cycle than the 52 weeks.
-- A weekday job can pass for a school, leave and all, if it shuts down for the same weeks each year,
-  or if one week of leave overlaps last year's. So can a new job of just over a year, such as 56
-  weeks of `5a2h` after 48 at home, whose leave then comes round every year.
-- In a year at home, two trips can pass for a roster. Three or four short ones often do, if two are
-  within eight weeks.
-
-`cycles` shows the guess, and `plan` corrects it. Guesses are chosen by `add`, so a saved book keeps
-its own until the calendar is added again.
-
-## Commands
-| `roster BOOK …` | What it does |
-|-|-|
-| `add NAME CALENDAR` | Adds a calendar, or replaces all of it and keeps the plans and one-time changes. `-` is standard input |
-| `days NAME [FIRST] [LAST]` | Prints the whole calendar, one day or a span |
-| `cycles [NAME]` | Shows the pieces, exceptions, guesses and plans. `H` is home, and a dot is away |
-| `change NAME home\|away FIRST [LAST]` | Makes a one-time change |
-| `undo NAME FIRST [LAST]` | Takes changes back |
-| `plan NAME PATTERN FIRST [LAST]` | States a pattern, through LAST or for good |
-| `unplan NAME FIRST [LAST]` | Takes every plan off a span, through LAST or for good, which returns it to the guess |
-| `remove NAME` | Removes a person, with their plans and changes |
-| `count FIRST LAST` | Counts the days together, including both ends |
-| `nth N [--from DATE]` | Finds the Nth day together, counting from today by default |
-| `free [--days N] [--from DATE]` | Finds the next seven days in a row together, or N |
-| `breaks FIRST LAST [--days N]` | Lists the breaks together, or those of N days or more, including both ends |
-
-The last four are about everyone, or just those named by `--who sam --who jo`. The exit code is 1
-if `nth` or `free` finds nothing up to 9999-12-31, 2 for an error, and 101 if output is lost.
-
-## How it works
-`add` matches windows of the calendar against themselves, 64 days at a time, to propose cycles
-(src/candidates.stet), and picks the cheapest way to cover it with them (src/discovery.stet). It
-finds the roster or exact cycle to project in the days themselves (src/fitting.stet). A plan is kept
-as a span and one turn of its pattern, and is cut when a newer one covers it in part
-(src/plans.stet).
-
-A question ANDs the people's patterns over one common period for each stretch (src/cycles.stet), and
-is answered from running counts (src/timelines.stet) or by skipping whole periods (src/runs.stet).
-
-Six years are added in under 10 ms, and a search from there to the year 9999 takes about 1 ms. A
-calendar of ten thousand years is added in 1 to 3 s, and a question about four of them takes 0.1 s.
-`breaks` is as quick as a search, plus under a second for each million lines.
+A projected day that has no plan is [guessed](#how-days-are-guessed). Most often the person's roster
+carries on in step, without their past leave, or a school's year repeats. A guess [can be
+wrong](#where-a-guess-goes-wrong), so look at it with `cycles`, and correct it with `plan`. Guesses
+are chosen by `add`, so a saved book keeps its own until the calendar is added again.
 
 ## What's proved and what isn't
 The proofs cover working out answers and changing the book. That each command passes on its
@@ -231,23 +187,106 @@ about projected days is proved to follow the plans and guesses, but a guess can 
 The proofs don't rule out a crash or an endless loop. They assume the claims of Stet's own library,
 such as those on dates and on its binary format.
 
-**Checked on every `add`:** each day of the compressed calendar is the day that was read, or else
-nothing is saved. **Checked on every read of a book:** its checksum and its running counts.
+**Checked each time.** Every `add` checks that each day of the compressed calendar is the day that
+was read, or else it saves nothing. Every read of a book checks its checksum and its running counts.
 
 **Only tested**
-- Which cycles are discovered and projected, and so the rule about leave. The tests try schools and
-  rosters with random leave for up to six years, long cycles for four to seven turns, exact
-  calendars of two to five turns, and schools with days off. They also compare guesses with a slow
-  model of the rule, but it's given the pieces that the program found, so it can't notice a cycle
-  that's missing from those.
-- The commands from start to finish, including which day is today. Random sessions, and calendars of
-  ten thousand years, are compared with a day-by-day model.
-- That a well-formed calendar or pattern is accepted, that a bad pattern is refused, and the
-  messages for both.
-- That a blank cell never moves the days after it, and that a comment never hides the next line.
-- What `add`, `plan` and `cycles` print, including their marks and the days that differ, and the
-  order of the people.
-- That stretches of plans are never joined, that a plan adds under 200 bytes, and that a book from
-  before plans still opens.
-- That the checksum notices a flipped bit or a lost ending.
-- That a crash or two commands at once lose nothing, in simulation.
+- The tests check which cycles are discovered and projected, and so the rule about leave. They try
+  schools and rosters with random leave for up to six years, long cycles for four to seven turns,
+  exact calendars of two to five turns, and schools with days off. They also compare guesses with a
+  slow model of the rule, but it's given the pieces that the program found, so it can't notice a
+  cycle that's missing from those.
+- The commands are run from start to finish, including which day is today. Random sessions, and
+  calendars of ten thousand years, are compared with a day-by-day model.
+- A well-formed calendar or pattern is accepted, a bad pattern is refused, and each refusal has the
+  right message.
+- A blank cell never moves the days after it, and a comment never hides the next line.
+- `add`, `plan` and `cycles` print the right things, including their marks and the days that differ,
+  and people keep their order.
+- Stretches of plans are never joined, a plan adds under 200 bytes, and a book from before plans
+  still opens with the same answers.
+- The checksum notices a flipped bit or a lost ending.
+- In simulation, a crash or two commands at once lose nothing.
+
+## How days are guessed
+Each end of a calendar is judged by its own 52 weeks, or by the whole calendar if that's shorter.
+Plans never influence the guess. A cycle *fits* those weeks if they keep in step with it, apart from
+at most four spells of leave (seven or more days at home in a row) and six other days.
+
+An end gets the first of these guesses that it has:
+1. **A short cycle that fits** is projected in step, without the leave or the odd days. Most rosters
+   are short cycles. One has 56 days at most, of both kinds, and has to be worked exactly twice
+   running in those weeks, starting anywhere in its turn. If several fit, it's the one with the most
+   days right, and then the shortest. It's passed over if either of these outranks it:
+   - The calendar is a school's, as in guess 3.
+   - A longer cycle, of up to 366 days, is worked exactly four times running and reaches into those
+     weeks. One of 56 days or fewer counts only if the piece in guess 5 has a cycle of that length.
+2. **An exact calendar** carries on with its shortest cycle. It's two or more exact turns of a cycle
+   of up to 366 days, starting and stopping anywhere in a turn.
+3. **A school's year** repeats. This takes two years or more. The end year has to share a term (four
+   like weeks) with the year beside it, and be a better guide to that year than the end's *routine*
+   is. The routine is what guess 1, 4 or 5 would otherwise give.
+4. **A long cycle that fits** is projected in step. It has 57 to 366 days, is worked exactly four
+   times running, and reaches into those weeks.
+5. **The nearest repeating piece** of the calendar carries on. `cycles` shows the pieces.
+6. **The 52 weeks themselves** repeat, or the whole calendar if that's shorter.
+
+**A day off school** doesn't come round again, wherever the 52 weeks repeat and share a term with
+the year beside them. Take a day of the week that the term has at school. If only one of the two
+years has it at home, in a row of under seven days at home with weekends included, it's guessed as a
+school day. That goes for a public holiday that has moved, too. The rule also covers a calendar of
+under two years, for the days that it has in both. A settled new roster's own days off aren't missed
+school, so they do come round again. A roster is settled if it's a short cycle that fits, has four
+exact turns and is outranked only by the school's year.
+
+### Where a guess goes wrong
+A calendar can't always tell leave from a long cycle.
+- A cycle of over 56 days that looks like a short roster with leave loses its long break, until the
+  calendar has four exact turns of it. Leave that's taken in the same place four turns running may
+  be projected as part of a cycle.
+- A long swing with an odd day may be missed, until it has four exact turns. Under two turns of any
+  roster, such as 35 days of `14a7h`, may just be repeated as they stand.
+- School holidays can be taken for leave, and left out, with under two years of calendar or if they
+  mostly fall in different weeks in the two years.
+- With more than six odd days besides four spells of leave, or a change of crew or roster within the
+  52 weeks, no short cycle may fit. Leave can then still shift the projection, or come round again.
+  Swaps alone can do harm too: eight near the end can replace two years of `14a7h` with a 19-day
+  cycle.
+- A new crew or roster often takes two or three turns to be noticed, but one that's like the old can
+  take far longer. Going from `21a7h` to `14a14h` takes five turns, from `8a6h` to `7a7h` eleven,
+  and from a nine-day fortnight to `5a2h` fourteen. `14a7h`, moved by one day, keeps its old step
+  for five turns.
+- A former roster can come back for a while, nearly a year after a change. With two years of `5a2h`
+  and then 46 to 48 weeks of `4a3h`, the old roster's last weeks are projected each year. The new
+  roster's days off are kept, and aren't taken for days off school.
+- A term is four like weeks with both kinds of day, so four weeks all away aren't a term. A boarder,
+  a child who's home every second weekend or one who's often off sick may share none. They can then
+  lose the holidays, summer included, unless the calendar is exact. Even an exact one loses them if
+  a short cycle such as `12a2h` fits and isn't outranked.
+- A school year repeats every 52 weeks, so its holidays come about 12 days earlier each decade. A
+  week of holiday that has moved since last year may be dropped.
+- Sickness next to a holiday may be repeated, as may any illness that makes seven days at home in a
+  row. So may a single day, if the guess is some other cycle than the 52 weeks.
+- A weekday job can pass for a school, leave and all, if it shuts down for the same weeks each year,
+  or if one week of leave overlaps last year's. So can a new job of just over a year, such as 56
+  weeks of `5a2h` after 48 at home, whose leave then comes round every year.
+- In a year at home, two trips can pass for a roster. Three or four short ones often do, if two are
+  within eight weeks.
+
+## How it works
+`add` matches windows of the calendar against themselves, 64 days at a time, to propose cycles
+(src/candidates.stet), and picks the cheapest way to cover it with pieces that each follow one
+(src/discovery.stet). It ranks the guesses for each end (src/projection.stet), after looking in the
+days themselves for cycles that fit (src/fitting.stet) and for terms (src/schools.stet). A plan is
+kept as a span and one turn of its pattern, and is cut when a newer one covers it in part
+(src/plans.stet).
+
+A question ANDs the people's patterns over one common period for each piece (src/cycles.stet), and
+is answered from running counts (src/timelines.stet) or by skipping whole periods (src/runs.stet).
+
+Six years are added in under 10 ms, and a search from there to the year 9999 takes about 1 ms. A
+calendar of ten thousand years is added in 1 to 3 s, and a question about four of them takes 0.1 s.
+`breaks` is as quick as a search, plus under a second for each million lines.
+
+`stet prove` proves the claims, and `stet test --scripts` runs the tests, including this page's
+examples. NOTES.md has the rules that must always hold, and the finer ones that aren't given here.
